@@ -1,0 +1,64 @@
+// The extremes of some work over all the ways that it can run. Every amount's range is checked
+// here.
+
+import ./run { peak_of }
+
+// The highest and lowest use are further apart than an Int can hold.
+pub type TooLarge = amount
+
+pub TooLarge is Shown {
+  fn text(self) -> Text {
+    "the highest and lowest use are more than {Int.max_value()} apart"
+  }
+}
+
+// The limit is on the distance from the lowest level to the highest, so that every stretch of work
+// that fits also fits by itself. Regrouping the parts then can't make them overflow.
+internal type Bounds {
+  internal readonly lowest: Int,
+  internal readonly highest: Int,
+  internal readonly min_net: Int,
+  internal readonly max_net: Int,
+}
+  claim @lowest <= 0 <= @highest and @highest - @lowest <= Int.max_value()
+  claim @lowest <= @min_net <= @max_net <= @highest
+
+fn checked(lowest: i128, highest: i128, min_net: i128, max_net: i128) -> Bounds fails TooLarge {
+  proved require lowest <= 0 <= highest, lowest <= min_net <= max_net <= highest
+
+  if highest > lowest + Int.max_value() { fail :amount }
+  Bounds {
+    lowest: Int(lowest),
+    highest: Int(highest),
+    min_net: Int(min_net),
+    max_net: Int(max_net),
+  }
+}
+
+internal fn Bounds.of(changes: [Int]) -> Bounds fails TooLarge {
+  claim if succeeds { result.highest == peak_of(changes) }
+  claim if succeeds {
+    result.min_net == changes.sum() and result.max_net == changes.sum()
+  }
+
+  var level: i128 = 0, lowest: i128 = 0, highest: i128 = 0
+  for at, change in changes {
+    invariant level == changes[..at].sum() and highest == peak_of(changes[..at])
+    invariant lowest <= 0 and lowest <= level
+
+    level += change
+    lowest = min(lowest, level)
+    highest = max(highest, level)
+  }
+
+  checked(lowest, highest, level, level)
+}
+
+internal fn Bounds.then(self, next: Bounds) -> Bounds fails TooLarge {
+  checked(
+    min(i128(@lowest), i128(@min_net) + next.lowest),
+    max(i128(@highest), i128(@max_net) + next.highest),
+    i128(@min_net) + next.min_net,
+    i128(@max_net) + next.max_net,
+  )
+}

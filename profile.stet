@@ -1,0 +1,50 @@
+// Summaries of work, and the ways to combine them.
+
+import ./bounds { Bounds, TooLarge }
+import ./run { peak_of }
+
+// A summary of all the ways that some work can run. Amounts are relative to its start.
+pub type Profile { bounds: Bounds }
+
+// Summarizes a series of steps. A positive change takes that amount, and a negative one releases
+// it.
+pub fn Profile.of(changes: [Int]) -> Profile fails TooLarge {
+  claim if succeeds {
+    result.covers(changes) and result.worst_peak() == peak_of(changes)
+  }
+
+  claim if succeeds {
+    result.min_net() == changes.sum() and result.max_net() == changes.sum()
+  }
+
+  Profile { bounds: Bounds.of(changes) }
+}
+
+// This work, followed by the next.
+pub fn Profile.then(self, next: Profile) -> Profile fails TooLarge {
+  claim if succeeds {
+    result.worst_peak() == max(@worst_peak(), @max_net() + next.worst_peak())
+  }
+
+  claim if succeeds { result.min_net() == @min_net() + next.min_net() }
+  claim if succeeds { result.max_net() == @max_net() + next.max_net() }
+
+  Profile { bounds: @bounds.then(next.bounds) }
+}
+
+// The most that the work could have in use at once.
+pub fn Profile.worst_peak(self) -> Int { @bounds.highest }
+
+// The least that the work could leave in use when it ends.
+pub fn Profile.min_net(self) -> Int { @bounds.min_net }
+
+// The most that the work could leave in use when it ends.
+pub fn Profile.max_net(self) -> Int { @bounds.max_net }
+
+// Whether the work stays within the capacity that's free at its start, however it runs.
+pub fn Profile.is_safe(self, capacity: Int) -> Bool { @worst_peak() <= capacity }
+
+// Whether a run is within what the profile reports. proved.stet shows that each of its runs is.
+pub spec fn Profile.covers(self, run: [Int]) -> Bool {
+  peak_of(run) <= @worst_peak() and @min_net() <= run.sum() <= @max_net()
+}

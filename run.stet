@@ -1,0 +1,18 @@
+// The terms that the claims use. A run is a list of changes: amounts taken are positive, and
+// amounts released are negative. Nothing here is compiled.
+
+// The most that's in use at any moment of a run, including its start.
+pub spec fn peak_of(run: [Int]) -> Int {
+  claim result >= 0 and result >= run.sum()
+
+  if run.is_empty() { 0 } else { max(peak_of(run[..run.size - 1]), run.sum()) }
+}
+
+pub proof fn peak_is_highest_level(run: [Int]) {
+  claim every done in 0..=run.size { run[..done].sum() <= peak_of(run) }
+  claim any done in 0..=run.size { run[..done].sum() == peak_of(run) }
+}
+
+pub proof fn peak_of_joined(first: [Int], second: [Int]) {
+  claim peak_of(first + second) == max(peak_of(first), first.sum() + peak_of(second))
+}
