@@ -3,6 +3,8 @@
 
 import ./run { peak_of }
 
+pub type Count = Int where it >= 0
+
 // The highest and lowest use are further apart than an Int can hold.
 pub type TooLarge = amount
 
@@ -60,5 +62,26 @@ internal fn Bounds.then(self, next: Bounds) -> Bounds fails TooLarge {
     max(i128(@highest), i128(@max_net) + next.highest),
     i128(@min_net) + next.min_net,
     i128(@max_net) + next.max_net,
+  )
+}
+
+internal fn Bounds.or(self, other: Bounds) -> Bounds fails TooLarge {
+  checked(
+    min(@lowest, other.lowest),
+    max(@highest, other.highest),
+    min(@min_net, other.min_net),
+    max(@max_net, other.max_net),
+  )
+}
+
+// Each extreme is in either the first round or the last.
+internal fn Bounds.repeated(self, count: Count) -> Bounds fails TooLarge {
+  if count == 0 { return checked(0, 0, 0, 0) }
+  earlier_rounds = i128(count - 1)
+  checked(
+    @lowest + earlier_rounds * min(@min_net, 0),
+    @highest + earlier_rounds * max(@max_net, 0),
+    i128(count) * @min_net,
+    i128(count) * @max_net,
   )
 }

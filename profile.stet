@@ -1,6 +1,6 @@
 // Summaries of work, and the ways to combine them.
 
-import ./bounds { Bounds, TooLarge }
+import ./bounds { Bounds, Count, TooLarge }
 import ./run { peak_of }
 
 // A summary of all the ways that some work can run. Amounts are relative to its start.
@@ -30,6 +30,26 @@ pub fn Profile.then(self, next: Profile) -> Profile fails TooLarge {
   claim if succeeds { result.max_net() == @max_net() + next.max_net() }
 
   Profile { bounds: @bounds.then(next.bounds) }
+}
+
+// Either this work or the other.
+pub fn Profile.or(self, other: Profile) -> Profile fails TooLarge {
+  claim if succeeds {
+    result.worst_peak() == max(@worst_peak(), other.worst_peak())
+  }
+
+  claim if succeeds { result.min_net() == min(@min_net(), other.min_net()) }
+  claim if succeeds { result.max_net() == max(@max_net(), other.max_net()) }
+
+  Profile { bounds: @bounds.or(other.bounds) }
+}
+
+// This work, `count` times in a row. Each round may take different alternatives.
+pub fn Profile.repeated(self, count: Count) -> Profile fails TooLarge {
+  claim if succeeds { result.min_net() == count * @min_net() }
+  claim if succeeds { result.max_net() == count * @max_net() }
+
+  Profile { bounds: @bounds.repeated(count) }
 }
 
 // The most that the work could have in use at once.

@@ -21,3 +21,24 @@ test "the highest and lowest use can be as far apart as an Int allows, and no fu
   expect Profile.of([Int.min_value()]) fails :amount
   expect Profile.of([most]).then(Profile.of([1, -1])) fails :amount
 }
+
+test "work with alternatives is safe only if each of them fits" {
+  work = Profile.of([9, -9]).or(Profile.of([4])).then(Profile.of([7]))
+  expect work.worst_peak() == 11
+  expect work.min_net() == 7 and work.max_net() == 11
+  expect work.is_safe(11) and not work.is_safe(10)
+}
+
+test "a small leak adds up over a huge number of rounds" {
+  work = Profile.of([100, -99]).repeated(1_000_000_000_000_000_000)
+  expect work.worst_peak() == 1_000_000_000_000_000_099
+  expect work.max_net() == 1_000_000_000_000_000_000
+}
+
+test "any count is allowed as long as the amounts fit" {
+  expect Profile.of([most, -most]).repeated(most).worst_peak() == most
+  expect Profile.of([most]).repeated(0).worst_peak() == 0
+  expect Profile.of([-1]).repeated(most).min_net() == -most
+  expect Profile.of([2, -1]).repeated(most) fails :amount
+  expect Profile.of([-most]).repeated(most) fails :amount
+}

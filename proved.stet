@@ -1,7 +1,8 @@
 // Laws that relate several calls. This file is only here for its proofs.
 
+import ./bounds { Count }
 import ./profile { Profile }
-import ./run { peak_is_highest_level, peak_of_joined }
+import ./run { peak_is_highest_level, peak_of, peak_of_joined }
 
 pub proof fn safe_work_never_runs_out(work: Profile, capacity: Int, changes: [Int]) {
   require work.covers(changes), work.is_safe(capacity)
@@ -15,6 +16,40 @@ pub proof fn sequence_covers_its_runs(a: Profile, b: Profile, run_a: [Int], run_
   claim if a.then(b) returns both { both.covers(run_a + run_b) }
 
   peak_of_joined(run_a, run_b)
+}
+
+pub proof fn choice_covers_its_runs(a: Profile, b: Profile, changes: [Int]) {
+  require a.covers(changes) or b.covers(changes)
+  claim if a.or(b) returns either { either.covers(changes) }
+}
+
+pub proof fn repetition_covers_its_runs(body: Profile, count: Count, rounds: [List<Int>]) {
+  require rounds.size == count, every round in rounds { body.covers(round) }
+  claim if body.repeated(count) returns all { all.covers(rounds.flat_map(round => round)) }
+
+  rounds_add_up(body, rounds)
+}
+
+proof fn rounds_add_up(body: Profile, rounds: [List<Int>]) {
+  require every round in rounds { body.covers(round) }
+
+  spec changes = rounds.flat_map(round => round)
+  claim rounds.size * body.min_net() <= changes.sum() <= rounds.size * body.max_net()
+  claim rounds.is_empty()
+    or peak_of(changes) <= body.worst_peak() + (rounds.size - 1) * max(body.max_net(), 0)
+
+  if rounds.last() is some(last) {
+    earlier = rounds[..rounds.size - 1]
+    rounds_add_up(body, earlier)
+    peak_of_joined(earlier.flat_map(round => round), last)
+  }
+}
+
+pub proof fn repeating_is_sequencing(body: Profile, count: Count) {
+  require count > 0
+  claim if body.repeated(count) returns all and body.repeated(count - 1) returns earlier {
+    earlier.then(body).worst_peak() == all.worst_peak()
+  }
 }
 
 // Either both groupings are refused, or they report the same.

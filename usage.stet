@@ -6,4 +6,5 @@ import ./bounds
 import ./profile
 
 pub type Profile = profile.Profile
+pub type Count = bounds.Count
 pub type TooLarge = bounds.TooLarge
