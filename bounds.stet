@@ -1,7 +1,7 @@
 // The extremes of some work over all the ways that it can run. Every amount's range is checked
 // here.
 
-import ./run { peak_of }
+import ./run { peak_of, valley_of }
 
 pub type Count = Int where it >= 0
 
@@ -38,7 +38,11 @@ fn checked(lowest: i128, highest: i128, min_net: i128, max_net: i128) -> Bounds 
 }
 
 internal fn Bounds.of(changes: [Int]) -> Bounds fails TooLarge {
-  claim if succeeds { result.highest == peak_of(changes) }
+  claim fails == (peak_of(changes) - valley_of(changes) > Int.max_value())
+  claim if succeeds {
+    result.highest == peak_of(changes) and result.lowest == valley_of(changes)
+  }
+
   claim if succeeds {
     result.min_net == changes.sum() and result.max_net == changes.sum()
   }
@@ -46,7 +50,7 @@ internal fn Bounds.of(changes: [Int]) -> Bounds fails TooLarge {
   var level: i128 = 0, lowest: i128 = 0, highest: i128 = 0
   for at, change in changes {
     invariant level == changes[..at].sum() and highest == peak_of(changes[..at])
-    invariant lowest <= 0 and lowest <= level
+    invariant lowest == valley_of(changes[..at])
 
     level += change
     lowest = min(lowest, level)
@@ -76,7 +80,8 @@ internal fn Bounds.or(self, other: Bounds) -> Bounds fails TooLarge {
 
 // Each extreme is in either the first round or the last.
 internal fn Bounds.repeated(self, count: Count) -> Bounds fails TooLarge {
-  if count == 0 { return checked(0, 0, 0, 0) }
+  proved require count > 0
+
   earlier_rounds = i128(count - 1)
   checked(
     @lowest + earlier_rounds * min(@min_net, 0),

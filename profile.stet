@@ -1,23 +1,27 @@
 // Summaries of work, and the ways to combine them.
 
 import ./bounds { Bounds, Count, TooLarge }
+import ./frontier { Frontier, Outcome, Spare }
 import ./run { peak_of }
 
 // A summary of all the ways that some work can run. Amounts are relative to its start.
-pub type Profile { bounds: Bounds }
+pub type Profile { bounds: Bounds, frontier: Frontier }
 
 // Summarizes a series of steps. A positive change takes that amount, and a negative one releases
 // it.
 pub fn Profile.of(changes: [Int]) -> Profile fails TooLarge {
   claim if succeeds {
-    result.covers(changes) and result.worst_peak() == peak_of(changes)
+    result.covers(changes)
+      and result.best_peak() == peak_of(changes)
+      and result.worst_peak() == peak_of(changes)
   }
 
   claim if succeeds {
     result.min_net() == changes.sum() and result.max_net() == changes.sum()
   }
 
-  Profile { bounds: Bounds.of(changes) }
+  bounds = Bounds.of(changes)
+  Profile { bounds, frontier: Frontier.of(Outcome { peak: bounds.highest, net: bounds.min_net }) }
 }
 
 // This work, followed by the next.
@@ -28,8 +32,11 @@ pub fn Profile.then(self, next: Profile) -> Profile fails TooLarge {
 
   claim if succeeds { result.min_net() == @min_net() + next.min_net() }
   claim if succeeds { result.max_net() == @max_net() + next.max_net() }
+  claim if succeeds {
+    every spare: Spare { result.need(spare.amount) == @need(next.need(spare.amount)) }
+  }
 
-  Profile { bounds: @bounds.then(next.bounds) }
+  Profile { bounds: @bounds.then(next.bounds), frontier: @frontier.then(next.frontier) }
 }
 
 // Either this work or the other.
@@ -40,20 +47,38 @@ pub fn Profile.or(self, other: Profile) -> Profile fails TooLarge {
 
   claim if succeeds { result.min_net() == min(@min_net(), other.min_net()) }
   claim if succeeds { result.max_net() == max(@max_net(), other.max_net()) }
+  claim if succeeds {
+    every spare: Spare {
+      result.need(spare.amount) == min(@need(spare.amount), other.need(spare.amount))
+    }
+  }
 
-  Profile { bounds: @bounds.or(other.bounds) }
+  Profile { bounds: @bounds.or(other.bounds), frontier: @frontier.or(other.frontier) }
 }
 
 // This work, `count` times in a row. Each round may take different alternatives.
 pub fn Profile.repeated(self, count: Count) -> Profile fails TooLarge {
   claim if succeeds { result.min_net() == count * @min_net() }
   claim if succeeds { result.max_net() == count * @max_net() }
+  claim if succeeds and count > 0 {
+    every spare: Spare {
+      result.need(spare.amount) == @need_of_rounds(count, spare.amount)
+    }
+  }
 
-  Profile { bounds: @bounds.repeated(count) }
+  if count == 0 { return Profile.of([]) }
+  Profile { bounds: @bounds.repeated(count), frontier: @frontier.repeated(count) }
 }
 
 // The most that the work could have in use at once.
 pub fn Profile.worst_peak(self) -> Int { @bounds.highest }
+
+// The lowest peak that the work can have, if every choice is made with that aim.
+pub fn Profile.best_peak(self) -> Int {
+  claim result == @need(0)
+
+  @frontier.capacity_for(0)
+}
 
 // The least that the work could leave in use when it ends.
 pub fn Profile.min_net(self) -> Int { @bounds.min_net }
@@ -64,7 +89,16 @@ pub fn Profile.max_net(self) -> Int { @bounds.max_net }
 // Whether the work stays within the capacity that's free at its start, however it runs.
 pub fn Profile.is_safe(self, capacity: Int) -> Bool { @worst_peak() <= capacity }
 
+// The least capacity in which the work can run and still have `spare` free at the end.
+pub spec fn Profile.need(self, spare: Int) -> Int { @frontier.need(spare) }
+
+pub spec fn Profile.need_of_rounds(self, count: Int, spare: Int) -> Int {
+  @frontier.need_of_rounds(count, spare)
+}
+
 // Whether a run is within what the profile reports. proved.stet shows that each of its runs is.
 pub spec fn Profile.covers(self, run: [Int]) -> Bool {
-  peak_of(run) <= @worst_peak() and @min_net() <= run.sum() <= @max_net()
+  peak_of(run) <= @worst_peak() and @min_net() <= run.sum() <= @max_net() and every spare: Spare {
+    @need(spare.amount) <= max(peak_of(run), run.sum() + spare.amount)
+  }
 }

@@ -42,3 +42,17 @@ test "any count is allowed as long as the amounts fit" {
   expect Profile.of([2, -1]).repeated(most) fails :amount
   expect Profile.of([-most]).repeated(most) fails :amount
 }
+
+test "which alternative is best depends on what comes next" {
+  keep_or_compress = Profile.of([6]).or(Profile.of([10, -9]))
+  expect keep_or_compress.best_peak() == 6
+  expect keep_or_compress.then(Profile.of([3])).best_peak() == 9
+  expect keep_or_compress.then(Profile.of([7])).best_peak() == 10
+  expect keep_or_compress.then(Profile.of([20])).best_peak() == 21
+}
+
+test "the best run of a repetition may change alternatives partway" {
+  // All but the last four rounds take the one that leaks less.
+  round = Profile.of([2]).or(Profile.of([10, -9]))
+  expect round.repeated(1_000_000_000_000).best_peak() == 1_000_000_000_005
+}

@@ -1,6 +1,7 @@
 // Laws that relate several calls. This file is only here for its proofs.
 
 import ./bounds { Count }
+import ./frontier { Spare }
 import ./profile { Profile }
 import ./run { peak_is_highest_level, peak_of, peak_of_joined }
 
@@ -9,6 +10,14 @@ pub proof fn safe_work_never_runs_out(work: Profile, capacity: Int, changes: [In
   claim every done in 0..=changes.size { changes[..done].sum() <= capacity }
 
   peak_is_highest_level(changes)
+}
+
+pub proof fn no_run_beats_the_best_peak(work: Profile, changes: [Int]) {
+  require work.covers(changes)
+  claim work.best_peak() <= peak_of(changes)
+
+  spec nothing_spare = Spare { amount: 0 }
+  prove work.need(nothing_spare.amount) <= peak_of(changes)
 }
 
 pub proof fn sequence_covers_its_runs(a: Profile, b: Profile, run_a: [Int], run_b: [Int]) {
@@ -37,11 +46,14 @@ proof fn rounds_add_up(body: Profile, rounds: [List<Int>]) {
   claim rounds.size * body.min_net() <= changes.sum() <= rounds.size * body.max_net()
   claim rounds.is_empty()
     or peak_of(changes) <= body.worst_peak() + (rounds.size - 1) * max(body.max_net(), 0)
+  claim every spare: Spare {
+    body.need_of_rounds(rounds.size, spare.amount)
+      <= max(peak_of(changes), changes.sum() + spare.amount)
+  }
 
-  if rounds.last() is some(last) {
-    earlier = rounds[..rounds.size - 1]
-    rounds_add_up(body, earlier)
-    peak_of_joined(earlier.flat_map(round => round), last)
+  if rounds.first() is some(first) {
+    rounds_add_up(body, rounds[1..])
+    peak_of_joined(first, rounds[1..].flat_map(round => round))
   }
 }
 
@@ -59,6 +71,7 @@ pub fn sequencing_is_associative(a: Profile, b: Profile, c: Profile) -> Bool {
   left = (some(a.then(b).then(c))) catch _ { none }
   right = (some(a.then(b.then(c)))) catch _ { none }
   left?.worst_peak() == right?.worst_peak()
+    and left?.best_peak() == right?.best_peak()
     and left?.min_net() == right?.min_net()
     and left?.max_net() == right?.max_net()
 }

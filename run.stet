@@ -8,6 +8,12 @@ pub spec fn peak_of(run: [Int]) -> Int {
   if run.is_empty() { 0 } else { max(peak_of(run[..run.size - 1]), run.sum()) }
 }
 
+pub spec fn valley_of(run: [Int]) -> Int {
+  claim result <= 0 and result <= run.sum()
+
+  if run.is_empty() { 0 } else { min(valley_of(run[..run.size - 1]), run.sum()) }
+}
+
 pub proof fn peak_is_highest_level(run: [Int]) {
   claim every done in 0..=run.size { run[..done].sum() <= peak_of(run) }
   claim any done in 0..=run.size { run[..done].sum() == peak_of(run) }

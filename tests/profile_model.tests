@@ -58,7 +58,7 @@ test "a profile reports the extremes over every way of running the work" (seed: 
   levels = ends.map(end => end.level)
 
   profile = profile_of(work)
-  expect profile.worst_peak() == peaks.max()
+  expect profile.best_peak() == peaks.min() and profile.worst_peak() == peaks.max()
   expect profile.min_net() == levels.min() and profile.max_net() == levels.max()
   for capacity in -1..40 {
     expect profile.is_safe(capacity) == peaks.all(peak => peak <= capacity)
