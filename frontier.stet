@@ -12,6 +12,8 @@ internal type Frontier { outcomes: List<Outcome> }
 
 internal fn Frontier.of(outcome: Outcome) -> Frontier { Frontier { outcomes: [outcome] } }
 
+internal fn Frontier.size(self) -> Size { @outcomes.size }
+
 // The least capacity in which the work can run and still have `spare` free at the end.
 internal fn Frontier.capacity_for(self, spare: Int) -> Int {
   claim result == @need(spare)
@@ -74,10 +76,13 @@ internal fn Frontier.or(self, other: Frontier) -> Frontier {
   unbeaten(candidates)
 }
 
-internal fn Frontier.repeated(self, count: Int) -> Frontier {
+// Returns none if the frontier might have more than `limit` outcomes.
+internal fn Frontier.repeated(self, count: Int, limit: Size) -> Frontier? {
   proved require count > 0
-  claim every spare: Spare {
-    result.need(spare.amount) == @need_of_rounds(count, spare.amount)
+  claim if result is some(all) {
+    every spare: Spare {
+      all.need(spare.amount) == @need_of_rounds(count, spare.amount)
+    }
   }
 
   claim terminates
@@ -85,7 +90,8 @@ internal fn Frontier.repeated(self, count: Int) -> Frontier {
   if count == 1 { return copy self }
 
   // allow(deep-input): each call halves the count
-  half = @repeated(count / 2)
+  half = try @repeated(count / 2, limit)
+  if 2 * half.size() + @size() > limit { return none }
   even = half.then(half)
   prove every spare: Spare {
     even.need(spare.amount) == @need_of_rounds(count / 2 * 2, spare.amount)

@@ -1,11 +1,12 @@
 // Summaries of work, and the ways to combine them.
 
 import ./bounds { Bounds, Count, TooLarge }
-import ./frontier { Frontier, Outcome, Spare }
+import ./choices { Choices }
+import ./frontier { Outcome, Spare }
 import ./run { peak_of }
 
 // A summary of all the ways that some work can run. Amounts are relative to its start.
-pub type Profile { bounds: Bounds, frontier: Frontier }
+pub type Profile { bounds: Bounds, choices: Choices }
 
 // Summarizes a series of steps. A positive change takes that amount, and a negative one releases
 // it.
@@ -21,7 +22,7 @@ pub fn Profile.of(changes: [Int]) -> Profile fails TooLarge {
   }
 
   bounds = Bounds.of(changes)
-  Profile { bounds, frontier: Frontier.of(Outcome { peak: bounds.highest, net: bounds.min_net }) }
+  Profile { bounds, choices: Choices.of(Outcome { peak: bounds.highest, net: bounds.min_net }) }
 }
 
 // This work, followed by the next.
@@ -36,7 +37,7 @@ pub fn Profile.then(self, next: Profile) -> Profile fails TooLarge {
     every spare: Spare { result.need(spare.amount) == @need(next.need(spare.amount)) }
   }
 
-  Profile { bounds: @bounds.then(next.bounds), frontier: @frontier.then(next.frontier) }
+  Profile { bounds: @bounds.then(next.bounds), choices: @choices.then(next.choices) }
 }
 
 // Either this work or the other.
@@ -53,7 +54,7 @@ pub fn Profile.or(self, other: Profile) -> Profile fails TooLarge {
     }
   }
 
-  Profile { bounds: @bounds.or(other.bounds), frontier: @frontier.or(other.frontier) }
+  Profile { bounds: @bounds.or(other.bounds), choices: @choices.or(other.choices) }
 }
 
 // This work, `count` times in a row. Each round may take different alternatives.
@@ -67,7 +68,7 @@ pub fn Profile.repeated(self, count: Count) -> Profile fails TooLarge {
   }
 
   if count == 0 { return Profile.of([]) }
-  Profile { bounds: @bounds.repeated(count), frontier: @frontier.repeated(count) }
+  Profile { bounds: @bounds.repeated(count), choices: @choices.repeated(count) }
 }
 
 // The most that the work could have in use at once.
@@ -77,7 +78,7 @@ pub fn Profile.worst_peak(self) -> Int { @bounds.highest }
 pub fn Profile.best_peak(self) -> Int {
   claim result == @need(0)
 
-  @frontier.capacity_for(0)
+  @choices.capacity_for(0)
 }
 
 // The least that the work could leave in use when it ends.
@@ -90,10 +91,10 @@ pub fn Profile.max_net(self) -> Int { @bounds.max_net }
 pub fn Profile.is_safe(self, capacity: Int) -> Bool { @worst_peak() <= capacity }
 
 // The least capacity in which the work can run and still have `spare` free at the end.
-pub spec fn Profile.need(self, spare: Int) -> Int { @frontier.need(spare) }
+pub spec fn Profile.need(self, spare: Int) -> Int { @choices.need(spare) }
 
 pub spec fn Profile.need_of_rounds(self, count: Int, spare: Int) -> Int {
-  @frontier.need_of_rounds(count, spare)
+  @choices.need_of_rounds(count, spare)
 }
 
 // Whether a run is within what the profile reports. proved.stet shows that each of its runs is.

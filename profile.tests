@@ -56,3 +56,31 @@ test "the best run of a repetition may change alternatives partway" {
   round = Profile.of([2]).or(Profile.of([10, -9]))
   expect round.repeated(1_000_000_000_000).best_peak() == 1_000_000_000_005
 }
+
+// Each round leaks 2, or needs a large scratch area and leaks 1.
+fn tradeoff(scratch: Int) -> Profile { Profile.of([2]).or(Profile.of([scratch, 1 - scratch])) }
+
+test "a repetition with billions of tradeoffs has an exact best peak" {
+  rounds = 1_000_000_000_000
+  scratch = 10_000_000_000
+  work = tradeoff(scratch).repeated(rounds)
+
+  // The last scratch / 2 rounds have no room for the scratch area.
+  expect work.best_peak() == rounds + scratch / 2
+  expect work.then(Profile.of([scratch])).best_peak() == rounds + scratch
+  expect tradeoff(scratch).repeated(10_000).repeated(10_000).repeated(10_000).best_peak()
+    == work.best_peak()
+}
+
+test "a best peak is found for amounts at the edge of what fits" {
+  scratch = 1 << 61
+  expect tradeoff(scratch).repeated(3 << 60).worst_peak() == most - 1
+  expect tradeoff(scratch).repeated(3 << 60).best_peak() == 1 << 62
+}
+
+test "a long chain of parts doesn't overflow the stack" {
+  var work = tradeoff(1_000_000).repeated(1_000_000)
+  step = Profile.of([1])
+  for _ in 0..300_000 { work = step.then(work).then(step) }
+  expect work.best_peak() == 300_000 + 1_000_000 + 650_000
+}

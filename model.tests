@@ -1,7 +1,9 @@
 // Compares profiles with a model that follows every way of running the work, a step at a time.
 
 import random
-import usage { Profile }
+import ./choices { Choices }
+import ./frontier { Outcome }
+import ./usage { Profile }
 
 type Work = steps(List<Int>) | sequence(Work, Work) | choice(Work, Work) | repetition(Work, Size)
 
@@ -62,5 +64,43 @@ test "a profile reports the extremes over every way of running the work" (seed: 
   expect profile.min_net() == levels.min() and profile.max_net() == levels.max()
   for capacity in -1..40 {
     expect profile.is_safe(capacity) == peaks.all(peak => peak <= capacity)
+  }
+}
+
+fn choices_of(work: Work, limit: Size) -> Choices {
+  match work {
+    :steps(changes) =>
+      Choices.of(Outcome { peak: Profile.of(changes).worst_peak(), net: changes.sum() })
+    :sequence(first, second) => choices_of(first, limit).then(choices_of(second, limit), limit)
+    :choice(one, other) => choices_of(one, limit).or(choices_of(other, limit), limit)
+    :repetition(_, 0) => choices_of(:steps([]), limit)
+    :repetition(body, count) => choices_of(body, limit).repeated(count, limit)
+  }
+}
+
+test "the best peak is the same when the outcomes are too many to list" (seed: u64) {
+  var rng = random.new(seed)
+  work = random_work(edit rng, 4)
+  ends = states_after(work, Set.of([State { level: 0, peak: 0 }]))
+  for limit in [0, 3, 6] {
+    choices = choices_of(work, limit)
+    for spare in 0..30 {
+      expect choices.capacity_for(spare) == ends.map(end => max(end.peak, end.level + spare)).min()
+    }
+  }
+}
+
+test "skipping rounds gives what going through each would" (seed: u64) {
+  var rng = random.new(seed)
+  outcomes = List.filled_by(4, _ => Outcome { peak: 5 + rng.below(500), net: rng.below(11) - 5 })
+  var body = Choices.of(outcomes[0])
+  for outcome in outcomes[1..] { body = body.or(Choices.of(outcome)) }
+
+  spare = rng.below(600)
+  var capacity = spare
+  for count in 1..300 {
+    capacity =
+      outcomes.map(way => max(way.peak, way.net + capacity)).min() else panic("there are four")
+    expect body.repeated(count, limit: 0).capacity_for(spare) == capacity
   }
 }

@@ -1,0 +1,165 @@
+// What a profile remembers in order to find its best peak.
+//
+// That's usually a short frontier. But a repetition's frontier can have an outcome for each of its
+// rounds, so one that would pass `limit` isn't listed. Its parts are kept instead, and are walked
+// when the best peak is asked for. The limit changes how long that takes, and never the answer.
+
+import ./bounds { Count }
+import ./frontier { Frontier, Outcome, Spare }
+
+part proofs/choices
+
+internal type Choices =
+  | listed(Frozen<Frontier>)
+  | sequence(Frozen<Choices>, Frozen<Choices>)
+  | either(Frozen<Choices>, Frozen<Choices>)
+  | repetition(Frozen<Choices>, Count)
+
+const default_limit = 4096
+
+internal fn Choices.of(outcome: Outcome) -> Choices { :listed(Frozen.of(Frontier.of(outcome))) }
+
+internal fn Choices.then(self, next: Choices, limit: Size = default_limit) -> Choices {
+  claim every spare: Spare { result.need(spare.amount) == @need(next.need(spare.amount)) }
+
+  if self is :listed(a) and next is :listed(b) and a.size() + b.size() <= limit {
+    return :listed(Frozen.of(a.then(b.value)))
+  }
+
+  :sequence(Frozen.of(self), Frozen.of(next))
+}
+
+internal fn Choices.or(self, other: Choices, limit: Size = default_limit) -> Choices {
+  claim every spare: Spare {
+    result.need(spare.amount) == min(@need(spare.amount), other.need(spare.amount))
+  }
+
+  if self is :listed(a) and other is :listed(b) and a.size() + b.size() <= limit {
+    return :listed(Frozen.of(a.or(b.value)))
+  }
+
+  :either(Frozen.of(self), Frozen.of(other))
+}
+
+internal fn Choices.repeated(self, count: Count, limit: Size = default_limit) -> Choices {
+  proved require count > 0
+  claim every spare: Spare {
+    result.need(spare.amount) == @need_of_rounds(count, spare.amount)
+  }
+
+  if count == 1 { return self }
+  if self is :listed(body) and body.repeated(count, limit) is some(frontier) {
+    prove every spare: Spare {
+      frontier.need(spare.amount) == @need_of_rounds(count, spare.amount)
+    } by {
+      listed_rounds(self, count, spare.amount)
+    }
+
+    return :listed(Frozen.of(frontier))
+  }
+
+  :repetition(Frozen.of(self), count)
+}
+
+type Pending = run(Choices) | try_instead(Choices, Int) | keep_if_lower(Int)
+
+// The least capacity in which the work can run and still have `spare` free at the end. It goes
+// backward, since what a later part needs is what the part before it has to leave free. A long
+// chain of parts would overflow the call stack, so the walk has a stack of its own.
+internal fn Choices.capacity_for(self, spare: Int) -> Int {
+  claim result == @need(spare)
+
+  if self is :listed(frontier) { return frontier.capacity_for(spare) }
+  var pending: List<Pending> = [:run(self)], capacity = spare
+  while pending.pop() is some(next) {
+    invariant need_after(pending, capacity) == @need(spare)
+
+    match next {
+      :run(:listed(frontier)) => capacity = frontier.capacity_for(capacity)
+      // allow(may-not-terminate): it recurses once for each nested repetition. Each of those at
+      // least doubles the spread of the nets, which fits in an Int, so there are fewer than 64.
+      :run(:repetition(body, count)) => capacity = body.capacity_for_rounds(count, capacity)
+      :run(:sequence(first, second)) => {
+        pending.push(:run(first.value))
+        pending.push(:run(second.value))
+      }
+      :run(:either(one, other)) => {
+        pending.push(:try_instead(other.value, capacity))
+        pending.push(:run(one.value))
+      }
+      :try_instead(other, their_spare) => {
+        pending.push(:keep_if_lower(capacity))
+        pending.push(:run(other))
+        capacity = their_spare
+      }
+      :keep_if_lower(rival) => capacity = min(capacity, rival)
+    }
+  }
+
+  capacity
+}
+
+// What one more round adds to the need moves in only one direction, so rounds that add the same
+// amount come together, and can be skipped together.
+fn Choices.capacity_for_rounds(self, count: Count, spare: Int) -> Int {
+  claim result == @need_of_rounds(count, spare)
+
+  var capacity = spare, done = 0, last_added: Int? = none
+  while done < count {
+    invariant 0 <= done <= count and capacity == @need_of_rounds(done, spare)
+
+    // An amount that's added twice running is the net of a real run. Multiples of any other
+    // amount, such as the first round's peak, could overflow.
+    added = @capacity_for(capacity) - capacity
+    rounds = if added == last_added { @rounds_that_add(added, capacity, count - done) } else { 1 }
+    proof steady_rounds(self, rounds, added, capacity)
+    proof rounds_split(self, rounds, done, spare)
+    capacity += rounds * added
+    done += rounds
+    last_added = added
+  }
+
+  capacity
+}
+
+// Counts the rounds in a row, up to `most`, that each add the same amount as the first of them.
+fn Choices.rounds_that_add(self, added: Int, spare: Int, most: Int) -> Int {
+  proved require most >= 1, @adds(added, spare)
+  claim 1 <= result <= most and @adds(added, spare + (result - 1) * added)
+
+  // The first guess is all of them. After that it doubles from one, and then bisects.
+  var known = 1, possible = most, guess = most
+  while known < possible {
+    invariant 1 <= known <= possible <= most and @adds(added, spare + (known - 1) * added)
+    invariant if known < possible { known < guess <= possible }
+
+    if @capacity_for(spare + (guess - 1) * added) == spare + guess * added {
+      known = guess
+    } else {
+      possible = guess - 1
+    }
+
+    guess = known + min(known, (possible - known).ceil_div(2))
+  }
+
+  known
+}
+
+// The claims above are written in these terms.
+
+internal spec fn Choices.need(self, spare: Int) -> Int { @need_of_rounds(1, spare) }
+
+internal spec fn Choices.need_of_rounds(self, count: Int, spare: Int) -> Int {
+  decreases (@depth(), max(count, 0))
+
+  if count <= 0 { return spare }
+  if count > 1 { return @need_of_rounds(1, @need_of_rounds(count - 1, spare)) }
+  match self {
+    :listed(frontier) => frontier.need(spare)
+    :sequence(first, second) => first.need_of_rounds(1, second.need_of_rounds(1, spare))
+    :either(one, other) => min(one.need_of_rounds(1, spare), other.need_of_rounds(1, spare))
+    :repetition(body, rounds) => body.need_of_rounds(rounds, spare)
+  }
+}
+
+spec fn Choices.adds(self, added: Int, spare: Int) -> Bool { @need(spare) == spare + added }

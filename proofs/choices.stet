@@ -1,0 +1,77 @@
+part of choices
+
+spec fn Choices.depth(self) -> Int {
+  claim result >= 0
+
+  match self {
+    :listed(_) => 0
+    :sequence(a, b) | :either(a, b) => 1 + max(a.depth(), b.depth())
+    :repetition(body, _) => 1 + body.depth()
+  }
+}
+
+// What the walk will return, from a point partway through it.
+spec fn need_after(pending: [Pending], capacity: Int) -> Int {
+  next = pending.last() else return capacity
+  need_after(pending[..pending.size - 1], match next {
+    :run(choices) => choices.need(capacity)
+    :try_instead(other, spare) => min(capacity, other.need(spare))
+    :keep_if_lower(rival) => min(capacity, rival)
+  })
+}
+
+proof fn listed_rounds(body: Choices, count: Int, spare: Int) {
+  claim if body is :listed(frontier) {
+    frontier.need_of_rounds(count, spare) == body.need_of_rounds(count, spare)
+  }
+}
+
+proof fn rounds_split(body: Choices, earlier: Int, later: Int, spare: Int) {
+  require earlier >= 0, later >= 0
+  claim body.need_of_rounds(earlier + later, spare)
+    == body.need_of_rounds(earlier, body.need_of_rounds(later, spare))
+}
+
+// Leaving more free never takes less capacity, and takes at most that much more.
+proof fn need_rises_slowly(work: Choices, count: Int, low: Int, high: Int) {
+  require low <= high
+  claim 0 <= work.need_of_rounds(count, high) - work.need_of_rounds(count, low) <= high - low
+  decreases (work.depth(), max(count, 0))
+
+  if count > 1 {
+    need_rises_slowly(work, count - 1, low, high)
+    need_rises_slowly(
+      work,
+      1,
+      work.need_of_rounds(count - 1, low),
+      work.need_of_rounds(count - 1, high),
+    )
+  } else if count == 1 {
+    match work {
+      :listed(_) => {}
+      :sequence(first, second) => {
+        need_rises_slowly(second.value, 1, low, high)
+        need_rises_slowly(first.value, 1, second.need(low), second.need(high))
+      }
+      :either(one, other) => {
+        need_rises_slowly(one.value, 1, low, high)
+        need_rises_slowly(other.value, 1, low, high)
+      }
+      :repetition(body, rounds) => need_rises_slowly(body.value, rounds, low, high)
+    }
+  }
+}
+
+// If the first and last of some rounds add the same amount, then so do all those between.
+proof fn steady_rounds(body: Choices, count: Int, added: Int, spare: Int) {
+  require count >= 1, body.adds(added, spare), body.adds(added, spare + (count - 1) * added)
+  claim body.need_of_rounds(count, spare) == spare + count * added
+
+  if count > 1 {
+    last = spare + (count - 1) * added
+    middle = last - added
+    need_rises_slowly(body, 1, min(spare, middle), max(spare, middle))
+    need_rises_slowly(body, 1, min(middle, last), max(middle, last))
+    steady_rounds(body, count - 1, added, spare)
+  }
+}
