@@ -5,12 +5,15 @@ import ./run { peak_of, valley_of }
 
 pub type Count = Int where it >= 0
 
-// The highest and lowest use are further apart than an Int can hold.
-pub type TooLarge = amount
+// Some work can't be summarized, because one of its numbers doesn't fit in an Int.
+pub type TooLarge = amount | step_count
 
 pub TooLarge is Shown {
   fn text(self) -> Text {
-    "the highest and lowest use are more than {Int.max_value()} apart"
+    match self {
+      :amount => "the highest and lowest use are more than {Int.max_value()} apart"
+      :step_count => "a task has more than {Int.max_value()} steps"
+    }
   }
 }
 

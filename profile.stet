@@ -22,7 +22,14 @@ pub fn Profile.of(changes: [Int]) -> Profile fails TooLarge {
   }
 
   bounds = Bounds.of(changes)
-  Profile { bounds, choices: Choices.of(Outcome { peak: bounds.highest, net: bounds.min_net }) }
+  Profile.with_fixed_net(bounds, bounds.highest)
+}
+
+// If every run has the same net, the one with the lowest peak is the best whatever surrounds it.
+internal fn Profile.with_fixed_net(bounds: Bounds, best_peak: Int) -> Profile {
+  proved require bounds.min_net == bounds.max_net
+
+  Profile { bounds, choices: Choices.of(Outcome { peak: best_peak, net: bounds.min_net }) }
 }
 
 // This work, followed by the next.

@@ -22,3 +22,14 @@ pub proof fn peak_is_highest_level(run: [Int]) {
 pub proof fn peak_of_joined(first: [Int], second: [Int]) {
   claim peak_of(first + second) == max(peak_of(first), first.sum() + peak_of(second))
 }
+
+pub spec fn repeated(run: [Int], count: Int) -> [Int] {
+  claim result.sum() == max(count, 0) * run.sum()
+
+  if count <= 0 { [] } else { repeated(run, count - 1) + run }
+}
+
+pub proof fn repeats_joined(run: [Int], earlier: Int, later: Int) {
+  require earlier >= 0, later >= 0
+  claim repeated(run, earlier) + repeated(run, later) == repeated(run, earlier + later)
+}

@@ -3,8 +3,12 @@
 pub module
 
 import ./bounds
+import ./hill
 import ./profile
+import ./task
 
 pub type Profile = profile.Profile
+pub type Task = task.Task
+pub type Hill = hill.Hill
 pub type Count = bounds.Count
 pub type TooLarge = bounds.TooLarge

@@ -1,0 +1,75 @@
+// Reduces a series of steps to its important peaks and valleys.
+//
+// The important valleys are those at which it could pay to let another task run, and the stretch
+// between two of them is a hill. This is Abdel-Wahab and Kameda's decomposition for "scheduling to
+// minimize maximum cumulative cost".
+
+import ./run { peak_of, peak_of_joined }
+
+part proofs/hill
+
+// Some consecutive steps of a task. The amounts are relative to the valley that they start from.
+pub data Hill { step_count: Int, peak: Int, net: Int } where step_count > 0 and peak >= max(net, 0)
+
+internal fn Hill.of_step(change: Int) -> Hill {
+  claim result.summarizes([change])
+
+  Hill { step_count: 1, peak: max(change, 0), net: change }
+}
+
+// Hills are best run in order of rank. Those that end lower than they start come first, beginning
+// with the smallest climb. The others follow, beginning with the longest descent.
+internal fn Hill.rank(self) -> Int {
+  if @net < 0 { Int.min_value() + @peak } else { Int.max_value() - (@peak - @net) }
+}
+
+fn Hill.then(self, next: Hill) -> Hill {
+  Hill {
+    step_count: @step_count + next.step_count,
+    peak: max(@peak, @net + next.peak),
+    net: @net + next.net,
+  }
+}
+
+// Adds a hill, and keeps the ranks rising. One that ranks no later than the hill before it should
+// run as soon as that ends, so the two are joined.
+internal fn push_hill(
+  edit hills: List<Hill>,
+  hill: Hill,
+  earlier: ProofOnly<List<Int>>,
+  added: ProofOnly<List<Int>>,
+) {
+  proved require outlines(hills, earlier), ranks_rise(hills), hill.summarizes(added)
+  claim outlines(hills, earlier + added) and ranks_rise(hills)
+
+  spec run = earlier + added
+  var joined = hill
+  while hills.last() is some(last) and joined.rank() <= last.rank() {
+    invariant outlines(hills + [joined], run) and ranks_rise(hills)
+
+    proof joining_keeps_outline(hills, joined, run)
+    joined = last.then(joined)
+    _ = hills.pop()
+  }
+
+  hills.push(joined)
+}
+
+// The claims above are written in these terms.
+
+internal spec fn Hill.summarizes(self, run: [Int]) -> Bool {
+  @step_count == run.size and @peak == peak_of(run) and @net == run.sum()
+}
+
+// Whether the hills summarize consecutive stretches that make up the whole run.
+internal spec fn outlines(hills: [Hill], run: [Int]) -> Bool {
+  last = hills.last() else return run.is_empty()
+  start = run.size - last.step_count
+  start >= 0 and last.summarizes(run[start..]) and outlines(hills[..hills.size - 1], run[..start])
+}
+
+internal spec fn ranks_rise(hills: [Hill]) -> Bool {
+  every j in 0..hills.size {
+    every i in 0..j { hills[i].rank() < hills[j].rank() }
+  }
+}

@@ -1,0 +1,42 @@
+part of hill
+
+proof fn joining_keeps_outline(hills: [Hill], next: Hill, run: [Int]) {
+  require hills.size > 0, outlines(hills + [next], run)
+  claim if hills[hills.size - 1].then(next) returns both {
+    outlines(hills[..hills.size - 1] + [both], run)
+  }
+
+  middle = run.size - next.step_count
+  prove outlines(hills, run[..middle])
+  start = middle - hills[hills.size - 1].step_count
+  prove run[start..] == run[..middle][start..] + run[middle..]
+  peak_of_joined(run[..middle][start..], run[middle..])
+}
+
+// The number of steps in the first `count` hills.
+internal spec fn steps_in(hills: [Hill], count: Int) -> Int {
+  require 0 <= count <= hills.size
+  claim result >= count
+
+  if count == 0 { 0 } else { steps_in(hills, count - 1) + hills[count - 1].step_count }
+}
+
+internal proof fn outline_prefix(hills: [Hill], run: [Int], count: Int) {
+  require outlines(hills, run), 0 <= count <= hills.size
+  claim steps_in(hills, count) <= run.size and steps_in(hills, hills.size) == run.size
+  claim outlines(hills[..count], run[..steps_in(hills, count)])
+
+  if hills.last() is some(last) {
+    earlier = hills[..hills.size - 1]
+    prove every n in 0..hills.size { steps_in(earlier, n) == steps_in(hills, n) }
+    outline_prefix(earlier, run[..run.size - last.step_count], min(count, earlier.size))
+  }
+}
+
+internal proof fn hill_in_outline(hills: [Hill], run: [Int], at: Int) {
+  require outlines(hills, run), 0 <= at < hills.size
+  claim steps_in(hills, at + 1) <= run.size
+  claim hills[at].summarizes(run[steps_in(hills, at)..steps_in(hills, at + 1)])
+
+  outline_prefix(hills, run, at + 1)
+}

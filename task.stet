@@ -1,0 +1,94 @@
+// Plain sequences of steps, with no alternatives, which can run side by side.
+
+import ./bounds { Bounds, Count, TooLarge }
+import ./hill { Hill, hill_in_outline, outline_prefix, outlines, push_hill, ranks_rise, steps_in }
+import ./profile { Profile }
+import ./run { peak_of, peak_of_joined, repeats_joined, repeated }
+
+// A series of steps, of which only the important peaks and valleys are kept.
+pub type Task {
+  pub readonly step_count: Count,
+  pub readonly hills: List<Hill>,
+  internal readonly bounds: Bounds,
+  pub readonly changes: ProofOnly<List<Int>>,
+}
+  claim @step_count == @changes.size and outlines(@hills, @changes) and ranks_rise(@hills)
+  claim @bounds.highest == peak_of(@changes)
+  claim @bounds.min_net == @changes.sum() and @bounds.max_net == @changes.sum()
+
+// A positive change takes that amount, and a negative one releases it.
+pub fn Task.of(changes: [Int]) -> Task fails TooLarge {
+  claim if succeeds { result.changes == changes }
+
+  bounds = Bounds.of(changes)
+  var hills = List<Hill>()
+  for at, change in changes {
+    invariant outlines(hills, changes[..at]) and ranks_rise(hills)
+
+    push_hill(edit hills, Hill.of_step(change), proof_only(changes[..at]), proof_only([change]))
+  }
+
+  Task { step_count: changes.size, hills, bounds, changes: proof_only(changes) }
+}
+
+// One task that has this one's steps, and then the next one's.
+pub fn Task.then(take self, next: Task) -> Task fails TooLarge {
+  claim if succeeds { result.changes == old @changes + next.changes }
+
+  bounds = @bounds.then(next.bounds)
+  step_count = @step_count.checked_add(next.step_count) else fail :step_count
+  spec earlier = @changes
+  var hills = take @hills
+  proof outline_prefix(next.hills, next.changes, 0)
+  for at, hill in next.hills {
+    invariant steps_in(next.hills, at) <= next.changes.size and ranks_rise(hills)
+    invariant outlines(hills, earlier + next.changes[..steps_in(next.hills, at)])
+
+    proof hill_in_outline(next.hills, next.changes, at)
+    spec start = steps_in(next.hills, at)
+    push_hill(
+      edit hills,
+      hill,
+      proof_only(earlier + next.changes[..start]),
+      proof_only(next.changes[start..start + hill.step_count]),
+    )
+  }
+
+  proof peak_of_joined(earlier, next.changes)
+  Task { step_count, hills, bounds, changes: proof_only(earlier + next.changes) }
+}
+
+// One task that has this one's steps `count` times over.
+pub fn Task.repeated(self, count: Count) -> Task fails TooLarge {
+  claim if succeeds { result.changes == repeated(@changes, count) }
+  claim terminates
+
+  if count == 0 { return Task.of([]) }
+
+  // allow(deep-input): each call halves the count
+  half = @repeated(count / 2)
+  even = half.then(half)
+  proof repeats_joined(@changes, count / 2, count / 2)
+  if count % 2 == 0 { even } else { even.then(self) }
+}
+
+// The most that the task has in use at once.
+pub fn Task.peak(self) -> Int {
+  claim result == peak_of(@changes)
+
+  @bounds.highest
+}
+
+// What the task leaves in use when it ends.
+pub fn Task.net(self) -> Int {
+  claim result == @changes.sum()
+
+  @bounds.max_net
+}
+
+// The task as a profile, to combine with work that has alternatives.
+pub fn Task.profile(self) -> Profile {
+  claim result.covers(@changes) and result.best_peak() == @peak() and result.worst_peak() == @peak()
+
+  Profile.with_fixed_net(@bounds, @peak())
+}

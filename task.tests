@@ -1,0 +1,55 @@
+type Change = Int where -6 <= it <= 6
+
+test "only the important peaks and valleys are kept" {
+  // The levels are 0, 2, -1, 4, 3, 9, 1, 5, 2 and 3. The dip from 4 to 3 is no place to pause.
+  task = Task.of([2, -3, 5, -1, 6, -8, 4, -3, 1])
+  expect task.hills == [
+    Hill { step_count: 2, peak: 2, net: -1 },
+    Hill { step_count: 4, peak: 10, net: 2 },
+    Hill { step_count: 2, peak: 4, net: 1 },
+    Hill { step_count: 1, peak: 1, net: 1 },
+  ]
+  expect task.peak() == 9 and task.net() == 3 and task.step_count == 9
+}
+
+test "either grouping of three tasks gives what their steps would together" (
+  a: List<Change>,
+  b: List<Change>,
+  c: List<Change>,
+) {
+  whole = task_of(a + b + c)
+  expect_same(task_of(a).then(task_of(b)).then(task_of(c)), whole)
+  expect_same(task_of(a).then(task_of(b).then(task_of(c))), whole)
+}
+
+test "repeating a task gives what writing it out would" (changes: List<Change>) {
+  var written = List<Change>()
+  for count in 0..12 {
+    expect_same(task_of(changes).repeated(count), task_of(written))
+    written.extend(changes)
+  }
+}
+
+test "a task stays small when it's repeated a huge number of times" {
+  rounds = 1_000_000_000_000_000_000
+  leak = each(-1, 0, 1)
+  task = Task.of([9, -7, 3, leak - 5]).repeated(rounds)
+  expect task.hills.size == 1 and task.step_count == 4 * rounds and task.net() == leak * rounds
+}
+
+test "a task is refused if its amounts or its steps can't be counted" {
+  expect Task.of([1]).repeated(Int.max_value()).peak() == Int.max_value()
+  expect Task.of([2]).repeated(Int.max_value()) fails :amount
+  expect Task.of([1, -1]).repeated(Int.max_value()) fails :step_count
+}
+
+test "a task's profile combines with others" {
+  work = Task.of([5, -2]).profile().then(Profile.of([1]).or(Profile.of([4])))
+  expect work.best_peak() == 5 and work.worst_peak() == 7
+}
+
+fn task_of(changes: [Change]) -> Task { Task.of(changes.map(change => Int(change))) }
+
+fn expect_same(a: Task, b: Task) {
+  expect a.hills == b.hills and a.step_count == b.step_count and a.bounds == b.bounds
+}
