@@ -93,3 +93,13 @@ internal fn Bounds.repeated(self, count: Count) -> Bounds fails TooLarge {
     i128(count) * @max_net,
   )
 }
+
+// Each can be at its own extreme at the same moment.
+internal fn Bounds.alongside(self, other: Bounds) -> Bounds fails TooLarge {
+  checked(
+    i128(@lowest) + other.lowest,
+    i128(@highest) + other.highest,
+    i128(@min_net) + other.min_net,
+    i128(@max_net) + other.max_net,
+  )
+}

@@ -4,11 +4,15 @@ pub module
 
 import ./bounds
 import ./hill
+import ./interleaving
+import ./parallel
 import ./profile
 import ./task
 
 pub type Profile = profile.Profile
 pub type Task = task.Task
 pub type Hill = hill.Hill
+pub type SideBySide = parallel.SideBySide
+pub type Turn = interleaving.Turn
 pub type Count = bounds.Count
 pub type TooLarge = bounds.TooLarge

@@ -1,0 +1,125 @@
+// Plain tasks that run side by side, and share the resource.
+
+import ./bounds { Bounds, TooLarge }
+import ./hill { hill_in_outline, outline_prefix, steps_in }
+import ./interleaving {
+  Turn, is_interleaving, keeps_order, peaks_add_up, push_turn, replay, steps_done,
+}
+import ./profile { Profile }
+import ./run { peak_of, peak_of_joined }
+import ./task { Task }
+
+part proofs/parallel
+
+pub data SideBySide {
+  // Summarizes all the ways that the tasks can interleave.
+  profile: Profile,
+  // An interleaving that has the profile's best peak.
+  turns: List<Turn>,
+}
+
+// Finds the worst peak of some tasks that run at the same time, and an interleaving with the
+// lowest.
+pub fn SideBySide.of(tasks: [Task]) -> SideBySide fails TooLarge {
+  claim if succeeds { is_interleaving(tasks, result.turns) }
+  claim if succeeds {
+    peak_of(replay(tasks, result.turns)) == result.profile.best_peak()
+  }
+
+  claim if succeeds {
+    result.profile.worst_peak() == tasks.sum(task => peak_of(task.changes))
+  }
+
+  spec net = tasks.sum(task => task.changes.sum())
+  claim if succeeds {
+    result.profile.min_net() == net and result.profile.max_net() == net
+  }
+
+  claim if succeeds {
+    every turns: List<Turn> {
+      if is_interleaving(tasks, turns) {
+        peak_of(replay(tasks, turns)) <= result.profile.worst_peak()
+      }
+    }
+  }
+
+  bounds = bounds_together(tasks)
+  (turns, best_peak) = take_turns(tasks, hills_by_rank(tasks))
+  prove every other: List<Turn> {
+    if is_interleaving(tasks, other) { peak_of(replay(tasks, other)) <= bounds.highest }
+  } by {
+    peaks_add_up(tasks, other)
+  }
+
+  SideBySide { profile: Profile.with_fixed_net(bounds, best_peak), turns }
+}
+
+fn bounds_together(tasks: [Task]) -> Bounds fails TooLarge {
+  claim if succeeds { is_total(result, tasks) }
+
+  var bounds = Bounds.of([])
+  for at, task in tasks {
+    invariant is_total(bounds, tasks[..at])
+
+    bounds = bounds.alongside(task.bounds)
+  }
+
+  bounds
+}
+
+// Stands for one hill. A task's ranks rise, so its nth entry in a sorted queue is its nth hill.
+data Entry { task: Size, rank: Int }
+
+fn hills_by_rank(tasks: [Task]) -> List<Entry> {
+  claim has_every_hill(result, tasks)
+
+  var queue = List<Entry>()
+  for at, task in tasks {
+    invariant queue == entries_of(tasks, at)
+
+    queue.append(task.hills.map(hill => Entry { task: at, rank: hill.rank() }))
+  }
+
+  proof entries_have_every_hill(tasks, tasks.size)
+  queue.sort_by_int(entry => entry.rank)
+  queue
+}
+
+data Progress { hills: Size = 0, steps: Int = 0 }
+
+// Runs the hills in the queue's order, and returns the turns and their peak.
+fn take_turns(tasks: [Task], queue: [Entry]) -> (List<Turn>, Int) {
+  proved require has_every_hill(queue, tasks)
+  claim is_interleaving(tasks, result.0) and result.1 == peak_of(replay(tasks, result.0))
+
+  var progress = List.filled(tasks.size, Progress {}), turns = List<Turn>(), level = 0, peak = 0
+  for at, entry in queue {
+    invariant progress.size == tasks.size and keeps_order(tasks, turns)
+    invariant every task in 0..tasks.size {
+      progress[task].hills == hills_done(queue[..at], task)
+        and progress[task].hills <= tasks[task].hills.size
+        and progress[task].steps == steps_in(tasks[task].hills, progress[task].hills)
+        and progress[task].steps == steps_done(turns, task)
+    }
+
+    invariant level == replay(tasks, turns).sum() and peak == peak_of(replay(tasks, turns))
+
+    proof has_a_next_hill(queue, tasks, at)
+    task = tasks[entry.task]
+    done = progress[entry.task]
+    hill = task.hills[done.hills]
+    turn = Turn { task: entry.task, from: done.steps, to: done.steps + hill.step_count }
+    proof hill_in_outline(task.hills, task.changes, done.hills)
+    proof peak_of_joined(replay(tasks, turns), task.changes[turn.from..turn.to])
+    push_turn(edit turns, turn, proof_only(tasks))
+    progress[entry.task] = Progress { hills: done.hills + 1, steps: turn.to }
+    peak = max(peak, level + hill.peak)
+    level += hill.net
+  }
+
+  prove every task in tasks { steps_in(task.hills, task.hills.size) == task.step_count } by {
+    outline_prefix(task.hills, task.changes, 0)
+  }
+
+  (turns, peak)
+}

@@ -1,0 +1,105 @@
+import random
+
+test "tasks pause at their valleys to let each other past" {
+  plan = SideBySide.of([Task.of([10, -9, 6, -3]), Task.of([8, -6, 2])])
+  expect plan.profile.best_peak() == 10 and plan.profile.worst_peak() == 18
+  expect plan.turns == [
+    Turn { task: 0, from: 0, to: 2 },
+    Turn { task: 1, from: 0, to: 2 },
+    Turn { task: 0, from: 2, to: 4 },
+    Turn { task: 1, from: 2, to: 3 },
+  ]
+
+  // That one interleaving fits doesn't make the work safe.
+  expect plan.profile.is_safe(18) and not plan.profile.is_safe(17)
+}
+
+test "tasks with no steps get no turns" {
+  plan = SideBySide.of(List.filled(each(0, 2), Task.of([])))
+  expect plan.turns.is_empty() and plan.profile.best_peak() == 0 and plan.profile.worst_peak() == 0
+}
+
+test "hugely repeated tasks are interleaved without being written out" {
+  rounds = 1_000_000_000_000
+  plan = SideBySide.of([Task.of([5, -4]).repeated(rounds), Task.of([2, -3]).repeated(rounds)])
+  expect plan.profile.best_peak() == 4 and plan.profile.worst_peak() == rounds + 6
+  expect plan.turns
+    == [Turn { task: 1, from: 0, to: 2 * rounds }, Turn { task: 0, from: 0, to: 2 * rounds }]
+}
+
+test "tasks that run side by side combine like any other work" {
+  pair = SideBySide.of([Task.of([5, -4]), Task.of([3, -3])]).profile
+  work = Profile.of([10]).then(pair.repeated(100))
+  expect work.best_peak() == 114 and work.worst_peak() == 117 and work.max_net() == 110
+}
+
+test "tasks are refused if their worst peak doesn't fit, even though their best would" {
+  huge = Task.of([Int.max_value(), -Int.max_value()])
+  expect SideBySide.of([huge]).profile.best_peak() == Int.max_value()
+  expect SideBySide.of([huge, Task.of([1, -1])]) fails :amount
+}
+
+test "the peaks are the extremes over every interleaving" (seed: u64) {
+  var rng = random.new(seed), scripts = List<List<Int>>()
+  reach = 1 + rng.below(20)
+  for _ in 0..2 + rng.below(3) {
+    scripts.push(List.filled_by(rng.below(9), _ => rng.below(2 * reach + 1) - reach))
+  }
+
+  expect_exact(scripts)
+}
+
+test "every pair of small tasks is interleaved exactly, ties included" {
+  scripts: List<List<Int>> = List.filled_by(125, n => [n % 5 - 2, n / 5 % 5 - 2, n / 25 - 2])
+  for a in scripts {
+    for b in scripts { expect_exact([a, b]) }
+  }
+}
+
+fn expect_exact(scripts: [List<Int>]) {
+  plan = SideBySide.of(scripts.map(script => Task.of(script)))
+  var known = Map<List<Int>, Peaks>()
+  peaks = search(scripts, List.filled(scripts.size, 0), 0, edit known)
+  expect plan.profile.best_peak() == peaks.best and plan.profile.worst_peak() == peaks.worst
+
+  var done = List.filled(scripts.size, 0), level = 0, peak = 0
+  for at, turn in plan.turns {
+    expect at == 0 or plan.turns[at - 1].task != turn.task
+    for step in turn.from..turn.to {
+      expect step == done[turn.task]
+      done[turn.task] += 1
+      level += scripts[turn.task][step]
+      peak = max(peak, level)
+    }
+  }
+
+  expect done == scripts.map(script => Int(script.size))
+  expect peak == peaks.best and level == plan.profile.min_net() and level == plan.profile.max_net()
+}
+
+data Peaks { best: Int, worst: Int }
+
+// The model, which tries every task's next step from every point that can be reached.
+fn search(
+  scripts: [List<Int>],
+  done: [Int],
+  level: Int,
+  edit known: Map<List<Int>, Peaks>,
+) -> Peaks {
+  if known.get(done) is some(peaks) { return peaks }
+  var ways = List<Peaks>()
+  for at, script in scripts {
+    change = script.get(done[at]) else continue
+    var next = copy done
+    next[at] += 1
+    ways.push(search(scripts, next, level + change, edit known))
+  }
+
+  peaks = Peaks {
+    best: max(level, ways.map(way => way.best).min() else level),
+    worst: max(level, ways.map(way => way.worst).max() else level),
+  }
+
+  known[done] = peaks
+  peaks
+}
