@@ -58,7 +58,20 @@ internal fn push_hill(
 // The claims above are written in these terms.
 
 internal spec fn Hill.summarizes(self, run: [Int]) -> Bool {
-  @step_count == run.size and @peak == peak_of(run) and @net == run.sum()
+  @step_count == run.size
+    and @peak == peak_of(run)
+    and @net == run.sum()
+    and every done in 0..=run.size { is_on_a_slope(run, done) }
+}
+
+// A hill goes below its start only after its peak, and is below its end only before its peak.
+internal spec fn is_on_a_slope(run: [Int], done: Int) -> Bool {
+  require 0 <= done <= run.size
+
+  level = run[..done].sum()
+  level >= min(0, run.sum())
+    and (level >= 0 or peak_of(run[..done]) == peak_of(run))
+    and (level >= run.sum() or level + peak_of(run[done..]) == peak_of(run))
 }
 
 // Whether the hills summarize consecutive stretches that make up the whole run.

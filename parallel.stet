@@ -1,15 +1,18 @@
 // Plain tasks that run side by side, and share the resource.
 
 import ./bounds { Bounds, TooLarge }
-import ./hill { hill_in_outline, outline_prefix, steps_in }
+import ./hill {
+  Hill, hill_in_outline, is_on_a_slope, outline_prefix, outlines, ranks_rise, steps_in,
+}
 import ./interleaving {
-  Turn, is_interleaving, keeps_order, peaks_add_up, push_turn, replay, steps_done,
+  Turn, in_use, is_interleaving, keeps_order, level_at, levels_add_up, peaks_add_up, push_turn,
+  replay, steps_done,
 }
 import ./profile { Profile }
 import ./run { peak_of, peak_of_joined }
 import ./task { Task }
 
-part proofs/parallel
+part proofs/lowest_peak, proofs/parallel
 
 pub data SideBySide {
   // Summarizes all the ways that the tasks can interleave.
@@ -38,7 +41,7 @@ pub fn SideBySide.of(tasks: [Task]) -> SideBySide fails TooLarge {
   claim if succeeds {
     every turns: List<Turn> {
       if is_interleaving(tasks, turns) {
-        peak_of(replay(tasks, turns)) <= result.profile.worst_peak()
+        result.profile.best_peak() <= peak_of(replay(tasks, turns)) <= result.profile.worst_peak()
       }
     }
   }
@@ -71,7 +74,7 @@ fn bounds_together(tasks: [Task]) -> Bounds fails TooLarge {
 data Entry { task: Size, rank: Int }
 
 fn hills_by_rank(tasks: [Task]) -> List<Entry> {
-  claim has_every_hill(result, tasks)
+  claim has_every_hill(result, tasks) and is_by_rank(result, tasks)
 
   var queue = List<Entry>()
   for at, task in tasks {
@@ -89,20 +92,21 @@ data Progress { hills: Size = 0, steps: Int = 0 }
 
 // Runs the hills in the queue's order, and returns the turns and their peak.
 fn take_turns(tasks: [Task], queue: [Entry]) -> (List<Turn>, Int) {
-  proved require has_every_hill(queue, tasks)
+  proved require has_every_hill(queue, tasks), is_by_rank(queue, tasks)
   claim is_interleaving(tasks, result.0) and result.1 == peak_of(replay(tasks, result.0))
+  claim is_unavoidable(tasks, result.1)
 
   var progress = List.filled(tasks.size, Progress {}), turns = List<Turn>(), level = 0, peak = 0
   for at, entry in queue {
     invariant progress.size == tasks.size and keeps_order(tasks, turns)
+    invariant follows(tasks, queue[..at], turns)
     invariant every task in 0..tasks.size {
       progress[task].hills == hills_done(queue[..at], task)
-        and progress[task].hills <= tasks[task].hills.size
-        and progress[task].steps == steps_in(tasks[task].hills, progress[task].hills)
         and progress[task].steps == steps_done(turns, task)
     }
 
     invariant level == replay(tasks, turns).sum() and peak == peak_of(replay(tasks, turns))
+    invariant is_unavoidable(tasks, peak)
 
     proof has_a_next_hill(queue, tasks, at)
     task = tasks[entry.task]
@@ -111,7 +115,9 @@ fn take_turns(tasks: [Task], queue: [Entry]) -> (List<Turn>, Int) {
     turn = Turn { task: entry.task, from: done.steps, to: done.steps + hill.step_count }
     proof hill_in_outline(task.hills, task.changes, done.hills)
     proof peak_of_joined(replay(tasks, turns), task.changes[turn.from..turn.to])
+    spec before = turns
     push_turn(edit turns, turn, proof_only(tasks))
+    proof next_hill_is_unavoidable(tasks, queue, at, before, turns)
     progress[entry.task] = Progress { hills: done.hills + 1, steps: turn.to }
     peak = max(peak, level + hill.peak)
     level += hill.net

@@ -2,6 +2,7 @@ part of hill
 
 proof fn joining_keeps_outline(hills: [Hill], next: Hill, run: [Int]) {
   require hills.size > 0, outlines(hills + [next], run)
+  require next.rank() <= hills[hills.size - 1].rank()
   claim if hills[hills.size - 1].then(next) returns both {
     outlines(hills[..hills.size - 1] + [both], run)
   }
@@ -11,6 +12,29 @@ proof fn joining_keeps_outline(hills: [Hill], next: Hill, run: [Int]) {
   start = middle - hills[hills.size - 1].step_count
   prove run[start..] == run[..middle][start..] + run[middle..]
   peak_of_joined(run[..middle][start..], run[middle..])
+  prove every done in 0..=run.size - start { is_on_a_slope(run[start..], done) } by {
+    joining_keeps_slopes(hills[hills.size - 1], next, run[..middle][start..], run[middle..], done)
+  }
+}
+
+proof fn joining_keeps_slopes(first: Hill, second: Hill, a: [Int], b: [Int], done: Int) {
+  require first.summarizes(a), second.summarizes(b), second.rank() <= first.rank()
+  require 0 <= done <= a.size + b.size
+  claim is_on_a_slope(a + b, done)
+
+  peak_of_joined(a, b)
+  if done <= a.size {
+    prove is_on_a_slope(a, done)
+    prove (a + b)[..done] == a[..done] and (a + b)[done..] == a[done..] + b
+    peak_of_joined(a[done..], b)
+    peak_of_joined(a[..done], a[done..])
+  } else {
+    into = done - a.size
+    prove is_on_a_slope(b, into)
+    prove (a + b)[..done] == a + b[..into] and (a + b)[done..] == b[into..]
+    peak_of_joined(a, b[..into])
+    peak_of_joined(b[..into], b[into..])
+  }
 }
 
 // The number of steps in the first `count` hills.
