@@ -104,3 +104,36 @@ test "skipping rounds gives what going through each would" (seed: u64) {
     expect body.repeated(count, limit: 0).capacity_for(spare) == capacity
   }
 }
+
+fn scaled(work: Work, factor: Int) -> Work {
+  match work {
+    :steps(changes) => :steps(changes.map(change => change * factor))
+    :sequence(first, second) => :sequence(scaled(first, factor), scaled(second, factor))
+    :choice(one, other) => :choice(scaled(one, factor), scaled(other, factor))
+    // A part that never runs doesn't count toward the span, so it might not fit if it were scaled.
+    :repetition(_, 0) => :steps([])
+    :repetition(body, count) => :repetition(scaled(body, factor), count)
+  }
+}
+
+fn peaks_of(work: Work) -> List<Int> {
+  states_after(work, Set.of([State { level: 0, peak: 0 }])).map(end => end.peak)
+}
+
+test "work is exact at the largest scale that fits, and is refused at the next" (seed: u64) {
+  var rng = random.new(seed)
+
+  // The first part keeps the span above any one step, so that a scaled step is still an Int.
+  work = Work.sequence(:steps([5, 5, -5, -5]), random_work(edit rng, 4))
+  peaks = peaks_of(work)
+  best = peaks.min() else panic("all work has a run")
+  worst = peaks.max() else panic("all work has a run")
+  depth = peaks_of(scaled(work, -1)).max() else panic("all work has a run")
+  factor = Int.max_value() / (worst + depth)
+
+  largest = scaled(work, factor)
+  expect profile_of(largest).worst_peak() == worst * factor
+  expect profile_of(largest).best_peak() == best * factor
+  expect choices_of(largest, 0).capacity_for(0) == best * factor
+  expect profile_of(scaled(work, factor + 1)) fails :amount
+}

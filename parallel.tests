@@ -56,6 +56,21 @@ test "every pair of small tasks is interleaved exactly, ties included" {
   }
 }
 
+test "tasks are interleaved exactly at the largest scale that fits" (seed: u64) {
+  var rng = random.new(seed), scripts: List<List<Int>> = [[1, -1]]
+  for _ in 0..2 {
+    scripts.push(List.filled_by(rng.below(9), _ => rng.below(19) - 9))
+  }
+
+  factor = Int.max_value() / scripts.sum(script => span_of(script))
+  expect_exact(scripts.map(script => script.map(change => change * factor)))
+}
+
+fn span_of(script: [Int]) -> Int {
+  levels = List.filled_by(script.size + 1, done => script[..done].sum()).sorted()
+  levels[script.size] - levels[0]
+}
+
 fn expect_exact(scripts: [List<Int>]) {
   plan = SideBySide.of(scripts.map(script => Task.of(script)))
   var known = Map<List<Int>, Peaks>()
