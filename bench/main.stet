@@ -1,0 +1,70 @@
+// Times each kind of call on large inputs, including those that reduce badly.
+
+import random
+import usage { Profile, SideBySide, Task, TooLarge }
+
+fn time(title: Str, work: fn() -> Int fails TooLarge) {
+  start = Clock.monotonic()
+  peak = work()
+  Console.print("{title}: peak {peak}, in {(Clock.monotonic() - start).ms()} ms")
+}
+
+fn random_steps(edit rng: random.Rng, count: Size) -> List<Int> {
+  List.filled_by(count, _ => rng.below(2_000_001) - 1_000_000)
+}
+
+// Swings that die away, so that every peak and valley is important.
+fn swings(count: Size) -> List<Int> {
+  List.filled_by(count, at => if at % 2 == 0 { count - at } else { at - count })
+}
+
+fn main() {
+  var rng = random.new(1)
+  steps = random_steps(edit rng, 10_000_000)
+  time("a task of 10,000,000 steps", () => Task.of(steps).peak())
+  time("1,000,000 tasks side by side", () => {
+    SideBySide.of(steps.chunks(10).map(chunk => Task.of(chunk))).profile.best_peak()
+  })
+
+  time("10 tasks of 500,000 hills", () => {
+    SideBySide.of(List.filled(10, Task.of(swings(1_000_000)))).profile.best_peak()
+  })
+
+  time("a task that's joined 1,000,000 times", () => {
+    var task = Task.of([])
+    for change in swings(1_000_000) { task = task.then(Task.of([change])) }
+    task.peak()
+  })
+
+  time("1,000,000 choices in sequence", () => {
+    var work = Profile.of([])
+    for chunk in steps.chunks(10) {
+      work = work.then(Profile.of(chunk[..5]).or(Profile.of(chunk[5..])))
+    }
+
+    work.best_peak()
+  })
+
+  tradeoff = Profile.of([2]).or(Profile.of([1_000_000_000, -999_999_999]))
+  time("1,000,000 tradeoffs in sequence", () => {
+    var work = Profile.of([])
+    for _ in 0..1_000_000 { work = work.then(tradeoff) }
+    work.best_peak()
+  })
+
+  time("a tradeoff inside 9 loops of 100 rounds", () => {
+    var work = tradeoff
+    for _ in 0..9 { work = work.repeated(100).then(Profile.of([7, -8])) }
+    work.best_peak()
+  })
+
+  // The slow case: each branch has its own copy of all that came before it.
+  time("a tradeoff before 24 branches that each repeat it", () => {
+    var work = tradeoff.repeated(1_000_000)
+    for _ in 0..24 {
+      work = work.then(Profile.of([5, -4])).or(work.then(Profile.of([2])))
+    }
+
+    work.best_peak()
+  })
+}
