@@ -5,8 +5,8 @@ import ./hill {
   Hill, hill_in_outline, is_on_a_slope, outline_prefix, outlines, ranks_rise, steps_in,
 }
 import ./interleaving {
-  Turn, in_use, is_interleaving, keeps_order, level_at, levels_add_up, peaks_add_up, push_turn,
-  replay, steps_done,
+  Turn, in_use, is_interleaving, keeps_order, level_at, levels_add_up, nets_add_up, peaks_add_up,
+  push_turn, replay, steps_done,
 }
 import ./profile { Profile }
 import ./run { peak_of, peak_of_joined }
@@ -42,6 +42,7 @@ pub fn SideBySide.of(tasks: [Task]) -> SideBySide fails TooLarge {
     every turns: List<Turn> {
       if is_interleaving(tasks, turns) {
         result.profile.best_peak() <= peak_of(replay(tasks, turns)) <= result.profile.worst_peak()
+          and result.profile.covers(replay(tasks, turns))
       }
     }
   }
@@ -49,9 +50,12 @@ pub fn SideBySide.of(tasks: [Task]) -> SideBySide fails TooLarge {
   bounds = bounds_together(tasks)
   (turns, best_peak) = take_turns(tasks, hills_by_rank(tasks))
   prove every other: List<Turn> {
-    if is_interleaving(tasks, other) { peak_of(replay(tasks, other)) <= bounds.highest }
+    if is_interleaving(tasks, other) {
+      peak_of(replay(tasks, other)) <= bounds.highest and replay(tasks, other).sum() == net
+    }
   } by {
     peaks_add_up(tasks, other)
+    nets_add_up(tasks, other)
   }
 
   SideBySide { profile: Profile.with_fixed_net(bounds, best_peak), turns }

@@ -81,7 +81,8 @@ pub fn Profile.repeated(self, count: Count) -> Profile fails TooLarge {
 // The most that the work could have in use at once.
 pub fn Profile.worst_peak(self) -> Int { @bounds.highest }
 
-// The lowest peak that the work can have, if every choice is made with that aim.
+// The lowest peak that the work can have, if every choice is made with that aim. If it has
+// thousands of tradeoffs, this walks through its parts, once for each place that they're used.
 pub fn Profile.best_peak(self) -> Int {
   claim result == @need(0)
 

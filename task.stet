@@ -10,6 +10,7 @@ pub type Task {
   pub readonly step_count: Count,
   pub readonly hills: List<Hill>,
   internal readonly bounds: Bounds,
+  // The steps that were summarized. They're only for claims, and take no memory.
   pub readonly changes: ProofOnly<List<Int>>,
 }
   claim @step_count == @changes.size and outlines(@hills, @changes) and ranks_rise(@hills)
