@@ -17,3 +17,5 @@
 ## Other rules
 - The start counts as a moment of the work, so a peak is never negative, and nothing is safe in a negative capacity.
 - Work that's repeated zero times does nothing.
+- Each part has to fit in an Int when it's made, even if it's later repeated zero times.
+- A suggested interleaving never gives a task two turns in a row, or an empty turn. Where tasks tie, the one that's earlier in the list goes first.
