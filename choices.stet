@@ -106,8 +106,6 @@ fn Choices.capacity_for_rounds(self, count: Count, spare: Int) -> Int {
 
   var capacity = spare, done = 0, last_added: Int? = none
   while done < count {
-    invariant 0 <= done <= count and capacity == @need_of_rounds(done, spare)
-
     // An amount that's added twice running is the net of a real run. Multiples of any other
     // amount, such as the first round's peak, could overflow.
     added = @capacity_for(capacity) - capacity

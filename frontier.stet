@@ -32,22 +32,18 @@ internal fn Frontier.then(self, next: Frontier) -> Frontier {
 
   var outcomes = List<Outcome>(), i: Size = 0, j: Size = 0
   while i < @outcomes.size and j < next.outcomes.size {
-    invariant is_in_order(outcomes) and (i + j == 0 or outcomes.size > 0)
-    invariant i <= @outcomes.size and j <= next.outcomes.size
     invariant if i < @outcomes.size and j < next.outcomes.size {
       every kept in outcomes { kept.net < @outcomes[i].net + next.outcomes[j].net }
     }
 
-    invariant every kept in outcomes { is_pair(kept, @outcomes, next.outcomes) }
+    // Each pair that's been passed over is no better than one that was kept.
     invariant matches_pairs_before(outcomes, @outcomes, next.outcomes, i, j)
     decreases @outcomes.size - i + next.outcomes.size - j
 
     first = @outcomes[i]
     second = next.outcomes[j]
     both = Outcome { peak: max(first.peak, first.net + second.peak), net: first.net + second.net }
-    spec before = outcomes
     push_unless_beaten(edit outcomes, both)
-    proof pair_beats_those_skipped(before, outcomes, @outcomes, next.outcomes, i, j)
     if both.peak == first.peak { i += 1 } else { j += 1 }
   }
 
@@ -67,11 +63,6 @@ internal fn Frontier.or(self, other: Frontier) -> Frontier {
 
   var candidates = @outcomes + other.outcomes
   candidates.sort_with((a, b) => a.net < b.net or (a.net == b.net and a.peak < b.peak))
-  prove every spare: Spare {
-    least_need(candidates, spare.amount) == min(@need(spare.amount), other.need(spare.amount))
-  } by {
-    need_of_union(candidates, @outcomes, other.outcomes, spare.amount)
-  }
 
   unbeaten(candidates)
 }
@@ -123,8 +114,6 @@ fn unbeaten(candidates: [Outcome]) -> Frontier {
     invariant every kept in outcomes {
       any i in 0..at { candidates[i] == kept }
     }
-
-    invariant every i in 0..at { matches(outcomes, candidates[i].peak, candidates[i].net) }
 
     push_unless_beaten(edit outcomes, candidate)
   }

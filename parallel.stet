@@ -65,11 +65,7 @@ fn bounds_together(tasks: [Task]) -> Bounds fails TooLarge {
   claim if succeeds { is_total(result, tasks) }
 
   var bounds = Bounds.of([])
-  for at, task in tasks {
-    invariant is_total(bounds, tasks[..at])
-
-    bounds = bounds.alongside(task.bounds)
-  }
+  for task in tasks { bounds = bounds.alongside(task.bounds) }
 
   bounds
 }
@@ -102,7 +98,6 @@ fn take_turns(tasks: [Task], queue: [Entry]) -> (List<Turn>, Int) {
 
   var progress = List.filled(tasks.size, Progress {}), turns = List<Turn>(), level = 0, peak = 0
   for at, entry in queue {
-    invariant progress.size == tasks.size and keeps_order(tasks, turns)
     invariant follows(tasks, queue[..at], turns)
     invariant every task in 0..tasks.size {
       progress[task].hills == hills_done(queue[..at], task)
@@ -110,9 +105,10 @@ fn take_turns(tasks: [Task], queue: [Entry]) -> (List<Turn>, Int) {
     }
 
     invariant level == replay(tasks, turns).sum() and peak == peak_of(replay(tasks, turns))
+
+    // Every interleaving goes at least this high. proofs/lowest_peak.stet says why.
     invariant is_unavoidable(tasks, peak)
 
-    proof has_a_next_hill(queue, tasks, at)
     task = tasks[entry.task]
     done = progress[entry.task]
     hill = task.hills[done.hills]

@@ -15,9 +15,6 @@ pub proof fn safe_work_never_runs_out(work: Profile, capacity: Int, changes: [In
 pub proof fn no_run_beats_the_best_peak(work: Profile, changes: [Int]) {
   require work.covers(changes)
   claim work.best_peak() <= peak_of(changes)
-
-  spec nothing_spare = Spare { amount: 0 }
-  prove work.need(nothing_spare.amount) <= peak_of(changes)
 }
 
 pub proof fn sequence_covers_its_runs(a: Profile, b: Profile, run_a: [Int], run_b: [Int]) {

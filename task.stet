@@ -24,8 +24,6 @@ pub fn Task.of(changes: [Int]) -> Task fails TooLarge {
   bounds = Bounds.of(changes)
   var hills = List<Hill>()
   for at, change in changes {
-    invariant outlines(hills, changes[..at]) and ranks_rise(hills)
-
     push_hill(edit hills, Hill.of_step(change), proof_only(changes[..at]), proof_only([change]))
   }
 
@@ -42,9 +40,6 @@ pub fn Task.then(take self, next: Task) -> Task fails TooLarge {
   var hills = take @hills
   proof outline_prefix(next.hills, next.changes, 0)
   for at, hill in next.hills {
-    invariant steps_in(next.hills, at) <= next.changes.size and ranks_rise(hills)
-    invariant outlines(hills, earlier + next.changes[..steps_in(next.hills, at)])
-
     proof hill_in_outline(next.hills, next.changes, at)
     spec start = steps_in(next.hills, at)
     push_hill(

@@ -27,33 +27,10 @@ spec fn matches_pairs_before(kept: [Outcome], a: [Outcome], b: [Outcome], i: Int
   }
 }
 
-proof fn pair_beats_those_skipped(
-  before: [Outcome],
-  after: [Outcome],
-  a: [Outcome],
-  b: [Outcome],
-  i: Int,
-  j: Int,
-) {
-  require 0 <= i < a.size, 0 <= j < b.size, is_in_order(a), is_in_order(b)
-  require matches_pairs_before(before, a, b, i, j)
-  require before.is_prefix_of(after), matches_pair(after, a[i], b[j])
-  claim if a[i].peak >= a[i].net + b[j].peak {
-    matches_pairs_before(after, a, b, i + 1, j)
-  } else {
-    matches_pairs_before(after, a, b, i, j + 1)
-  }
-}
-
 proof fn need_of_pairs(kept: [Outcome], a: [Outcome], b: [Outcome], i: Int, j: Int, spare: Int) {
   require kept.size > 0, a.size > 0, b.size > 0, i == a.size or j == b.size
   require matches_pairs_before(kept, a, b, i, j), every outcome in kept { is_pair(outcome, a, b) }
   claim least_need(kept, spare) == least_need(a, least_need(b, spare))
-}
-
-proof fn need_of_union(union: [Outcome], a: [Outcome], b: [Outcome], spare: Int) {
-  require union.size > 0, a.size > 0, b.size > 0, is_permutation(union, a + b)
-  claim least_need(union, spare) == min(least_need(a, spare), least_need(b, spare))
 }
 
 proof fn rounds_split(body: Frontier, earlier: Int, later: Int, spare: Int) {

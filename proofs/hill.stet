@@ -8,9 +8,7 @@ proof fn joining_keeps_outline(hills: [Hill], next: Hill, run: [Int]) {
   }
 
   middle = run.size - next.step_count
-  prove outlines(hills, run[..middle])
   start = middle - hills[hills.size - 1].step_count
-  prove run[start..] == run[..middle][start..] + run[middle..]
   peak_of_joined(run[..middle][start..], run[middle..])
   prove every done in 0..=run.size - start { is_on_a_slope(run[start..], done) } by {
     joining_keeps_slopes(hills[hills.size - 1], next, run[..middle][start..], run[middle..], done)
@@ -24,14 +22,11 @@ proof fn joining_keeps_slopes(first: Hill, second: Hill, a: [Int], b: [Int], don
 
   peak_of_joined(a, b)
   if done <= a.size {
-    prove is_on_a_slope(a, done)
     prove (a + b)[..done] == a[..done] and (a + b)[done..] == a[done..] + b
     peak_of_joined(a[done..], b)
     peak_of_joined(a[..done], a[done..])
   } else {
     into = done - a.size
-    prove is_on_a_slope(b, into)
-    prove (a + b)[..done] == a + b[..into] and (a + b)[done..] == b[into..]
     peak_of_joined(a, b[..into])
     peak_of_joined(b[..into], b[into..])
   }
@@ -52,7 +47,6 @@ internal proof fn outline_prefix(hills: [Hill], run: [Int], count: Int) {
 
   if hills.last() is some(last) {
     earlier = hills[..hills.size - 1]
-    prove every n in 0..hills.size { steps_in(earlier, n) == steps_in(hills, n) }
     outline_prefix(earlier, run[..run.size - last.step_count], min(count, earlier.size))
   }
 }

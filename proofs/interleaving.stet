@@ -45,9 +45,6 @@ internal proof fn nets_add_up(tasks: [Task], turns: [Turn]) {
   claim replay(tasks, turns).sum() == tasks.sum(task => task.changes.sum())
 
   levels_add_up(tasks, turns)
-  prove every count in 0..=tasks.size {
-    in_use(tasks, turns, count) == tasks[..count].sum(task => task.changes.sum())
-  }
 }
 
 proof fn others_are_under_their_peaks(tasks: [Task], turns: [Turn], running: Int, count: Int) {

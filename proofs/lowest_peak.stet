@@ -39,7 +39,6 @@ proof fn peaks_around(run: [Int], from: Int, to: Int) {
 
   peak_of_joined(run[..from], run[from..to])
   peak_of_joined(run[from..to], run[to..])
-  peak_of_joined(run[..to], run[to..])
 }
 
 proof fn task_climbs_its_hill(task: Task, at: Int) {
@@ -83,10 +82,7 @@ proof fn climbs_before(hills: [Hill], run: [Int], cut: Int, height: Int, done: I
     start = run.size - last.step_count
     earlier = hills[..hills.size - 1]
     climbs_before(earlier, run[..start], min(cut, earlier.size), height, min(done, start))
-    if done > start {
-      prove is_on_a_slope(run[start..], done - start)
-      peaks_around(run, start, done)
-    }
+    if done > start { peaks_around(run, start, done) }
   }
 }
 
@@ -106,12 +102,7 @@ proof fn descends_after(hills: [Hill], run: [Int], cut: Int, height: Int, done: 
     start = run.size - last.step_count
     earlier = hills[..hills.size - 1]
     descends_after(earlier, run[..start], min(cut, earlier.size), height, min(done, start))
-    if done > start {
-      prove is_on_a_slope(run[start..], done - start)
-      peaks_around(run, start, done)
-    } else {
-      peaks_around(run, done, start)
-    }
+    if done <= start { peaks_around(run, done, start) }
   }
 }
 
@@ -136,7 +127,6 @@ proof fn descent_lies_behind(task: Task, cut: Int, hill: Hill) {
   height = hill.peak - hill.net
   outline_prefix(task.hills, task.changes, cut)
   descends_after(task.hills[..cut], task.changes[..steps_in(task.hills, cut)], cut, height, 0)
-  descends_after(task.hills, task.changes, cut, height, 0)
   valley = level_at(task, steps_in(task.hills, cut))
   prove every done in 0..=task.changes.size {
     level_at(task, done) >= valley or peak_from(task.changes, done) >= valley + height
@@ -182,9 +172,6 @@ proof fn first_to_climb(tasks: [Task], ours: [Turn], height: Int, turns: [Turn],
       levels_add_up(tasks, earlier)
       peaks_around(tasks[last.task].changes, last.from, last.to)
     }
-  } else {
-    excesses_add_up(tasks, ours, turns, climber, tasks.size)
-    levels_add_up(tasks, turns)
   }
 }
 
@@ -252,7 +239,6 @@ proof fn descent_is_unavoidable(tasks: [Task], ours: [Turn], owner: Int, height:
     }
   } by {
     last_to_descend(tasks, ours, height, turns, owner)
-    levels_add_up(tasks, turns)
     prove every task in 0..tasks.size {
       replay(tasks, turns).sum() - replay(tasks, ours).sum() >= excess(tasks, ours, turns, task)
     } by {

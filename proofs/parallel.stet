@@ -28,11 +28,6 @@ proof fn entries_have_every_hill(tasks: [Task], count: Size) {
   if count > 0 { entries_have_every_hill(tasks, count - 1) }
 }
 
-proof fn has_a_next_hill(queue: [Entry], tasks: [Task], at: Int) {
-  require has_every_hill(queue, tasks), 0 <= at < queue.size
-  claim hills_done(queue[..at], queue[at].task) < tasks[queue[at].task].hills.size
-}
-
 spec fn is_by_rank(queue: [Entry], tasks: [Task]) -> Bool {
   tasks.size <= 1 << 48
     and is_permutation(queue, entries_of(tasks, tasks.size))
@@ -77,8 +72,6 @@ proof fn queue_splits_by_rank(tasks: [Task], queue: [Entry], at: Int, cut: Int, 
   claim splits_at_rank(tasks[task].hills, hills_done(queue[..cut], task), queue[at].rank)
 
   rank = queue[at].rank
-  prove every entry in queue[..cut] { entry.rank <= rank }
-  prove every entry in queue[cut..] { entry.rank >= rank }
   prove count_below(queue[cut..], task, rank) == 0
   prove count_below(queue, task, rank) <= hills_done(queue[..cut], task)
   prove hills_done(queue[..cut], task) == count_below(queue[..cut], task, rank + 1)
