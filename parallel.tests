@@ -14,6 +14,11 @@ test "tasks pause at their valleys to let each other past" {
   expect plan.profile.is_safe(18) and not plan.profile.is_safe(17)
 }
 
+test "tasks that tie run in the order that they're listed" {
+  plan = SideBySide.of(List.filled(3, Task.of([4, -4])))
+  expect plan.turns.map(turn => turn.task) == [0, 1, 2]
+}
+
 test "tasks with no steps get no turns" {
   plan = SideBySide.of(List.filled(each(0, 2), Task.of([])))
   expect plan.turns.is_empty() and plan.profile.best_peak() == 0 and plan.profile.worst_peak() == 0
