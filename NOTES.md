@@ -1,10 +1,5 @@
 # Notes
 
-## Open questions about the spec
-- **May a task release more than it has taken?** Taken as yes, since a later part has to be able to release what an earlier part took. Use is counted from the start of the work, and may go below zero.
-- **Is a choice made again in each round of a repetition?** Taken as yes, which gives the higher and so the safer worst peak. To choose once, repeat each alternative and then combine them.
-- **Can work with alternatives run side by side?** The spec asks this only of plain sequences, so only those are accepted. The result can then be sequenced, chosen and repeated like any other profile.
-
 ## Rules that must always hold
 1. Work is called safe only when even its worst peak fits, whichever alternatives are taken and however its tasks interleave.
 2. How I group parts that run one after another makes no difference.
@@ -15,6 +10,9 @@
 7. A number that's too large is refused, and never wrapped or rounded.
 
 ## Other rules
+- A task may release more than it has taken, since a later part has to be able to release what an earlier part took. Use is counted from the start of the work, and may go below zero.
+- A choice is made again in each round of a repetition. To choose once, repeat each alternative and then combine them.
+- Only plain sequences run side by side. The result can then be sequenced, chosen and repeated like any other profile.
 - The start counts as a moment of the work, so a peak is never negative, and nothing is safe in a negative capacity.
 - Work that's repeated zero times does nothing.
 - Each part has to fit in an Int when it's made, even if it's later repeated zero times.
