@@ -3,15 +3,21 @@
 import random
 import ./choices { Choices }
 import ./frontier { Outcome }
-import ./usage { Profile }
+import ./usage { Profile, SideBySide, Task }
 
-type Work = steps(List<Int>) | sequence(Work, Work) | choice(Work, Work) | repetition(Work, Size)
+type Work =
+  | steps(List<Int>)
+  | task(List<Int>)
+  | side_by_side(List<List<Int>>)
+  | sequence(Work, Work)
+  | choice(Work, Work)
+  | repetition(Work, Size)
 
 data State { level: Int, peak: Int }
 
 fn states_after(work: Work, starts: Set<State>) -> Set<State> {
   match work {
-    :steps(changes) => Set.of(starts.map(start => {
+    :steps(changes) | :task(changes) => Set.of(starts.map(start => {
       var state = start
       for change in changes {
         state.level += change
@@ -20,6 +26,7 @@ fn states_after(work: Work, starts: Set<State>) -> Set<State> {
 
       state
     }))
+    :side_by_side(scripts) => states_after_interleaving(scripts, starts)
     :sequence(first, second) => states_after(second, states_after(first, starts))
     :choice(one, other) => states_after(one, starts).union(states_after(other, starts))
     :repetition(body, count) => {
@@ -30,18 +37,48 @@ fn states_after(work: Work, starts: Set<State>) -> Set<State> {
   }
 }
 
+// Each pass takes one more step, in any task, and files the states by the steps that are left.
+fn states_after_interleaving(scripts: List<List<Int>>, starts: Set<State>) -> Set<State> {
+  var reached = Map.of_pairs([(scripts, starts)])
+  for _ in 0..scripts.sum(script => script.size) {
+    var next = Map<List<List<Int>>, Set<State>>()
+    for left, states in reached {
+      for at, script in left {
+        change = script.first() else continue
+        var rest = copy left
+        rest[at] = copy script[1..]
+        next.get_or_insert(rest, Set()).add_all(states_after(:steps([change]), states))
+      }
+    }
+
+    reached = next
+  }
+
+  reached[List.filled(scripts.size, List<Int>())]
+}
+
 fn profile_of(work: Work) -> Profile {
   match work {
     :steps(changes) => Profile.of(changes)
+    :task(changes) => Task.of(changes).profile()
+    :side_by_side(scripts) => SideBySide.of(scripts.map(script => Task.of(script))).profile
     :sequence(first, second) => profile_of(first).then(profile_of(second))
     :choice(one, other) => profile_of(one).or(profile_of(other))
     :repetition(body, count) => profile_of(body).repeated(count)
   }
 }
 
+fn random_steps(edit rng: random.Rng) -> List<Int> {
+  List.filled_by(rng.below(4), _ => rng.below(19) - 9)
+}
+
 fn random_work(edit rng: random.Rng, depth: Int) -> Work {
   if depth == 0 {
-    return :steps(List.filled_by(rng.below(4), _ => rng.below(19) - 9))
+    return match rng.below(3) {
+      0 => :steps(random_steps(edit rng))
+      1 => :task(random_steps(edit rng))
+      else => :side_by_side(List.filled_by(rng.below(4), _ => random_steps(edit rng)))
+    }
   }
 
   first = random_work(edit rng, depth - 1)
@@ -69,8 +106,10 @@ test "a profile reports the extremes over every way of running the work" (seed: 
 
 fn choices_of(work: Work, limit: Size) -> Choices {
   match work {
-    :steps(changes) =>
-      Choices.of(Outcome { peak: Profile.of(changes).worst_peak(), net: changes.sum() })
+    :steps(_) | :task(_) | :side_by_side(_) => {
+      profile = profile_of(work)
+      Choices.of(Outcome { peak: profile.best_peak(), net: profile.min_net() })
+    }
     :sequence(first, second) => choices_of(first, limit).then(choices_of(second, limit), limit)
     :choice(one, other) => choices_of(one, limit).or(choices_of(other, limit), limit)
     :repetition(_, 0) => choices_of(:steps([]), limit)
@@ -108,6 +147,9 @@ test "skipping rounds gives what going through each would" (seed: u64) {
 fn scaled(work: Work, factor: Int) -> Work {
   match work {
     :steps(changes) => :steps(changes.map(change => change * factor))
+    :task(changes) => :task(changes.map(change => change * factor))
+    :side_by_side(scripts) =>
+      :side_by_side(scripts.map(script => script.map(change => change * factor)))
     :sequence(first, second) => :sequence(scaled(first, factor), scaled(second, factor))
     :choice(one, other) => :choice(scaled(one, factor), scaled(other, factor))
     // A part that never runs doesn't count toward the span, so it might not fit if it were scaled.

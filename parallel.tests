@@ -38,6 +38,12 @@ test "tasks that run side by side combine like any other work" {
   expect work.best_peak() == 114 and work.worst_peak() == 117 and work.max_net() == 110
 }
 
+test "tasks side by side can be both the best and the worst alternative" {
+  pair = SideBySide.of([Task.of([5, -5]), Task.of([4, -4])]).profile
+  work = Profile.of([7, -7]).or(pair)
+  expect work.best_peak() == 5 and work.worst_peak() == 9
+}
+
 test "tasks are refused if their worst peak doesn't fit, even though their best would" {
   huge = Task.of([Int.max_value(), -Int.max_value()])
   expect SideBySide.of([huge]).profile.best_peak() == Int.max_value()
