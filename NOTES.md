@@ -16,4 +16,6 @@
 - The start counts as a moment of the work, so a peak is never negative, and nothing is safe in a negative capacity.
 - Work that's repeated zero times does nothing.
 - Each part has to fit in an Int when it's made, even if it's later repeated zero times.
-- A suggested interleaving never gives a task two turns in a row, or an empty turn. Where tasks tie, the one that's earlier in the list goes first.
+- A suggested interleaving never gives a task two turns in a row, or an empty turn.
+- A suggested interleaving runs a whole hill at a time. Hills that end below their start go first, the smallest climb (`peak`) first. The others follow, the longest descent (`peak - net`) first. So [5, -5] runs before [1, -1] wherever it's listed, though either order has the same peak.
+- Two hills tie if both end below their start and have the same climb, or neither does and they have the same descent. Only then does the list's order count, and the earlier task's hill goes first.

@@ -19,6 +19,38 @@ test "tasks that tie run in the order that they're listed" {
   expect plan.turns.map(turn => turn.task) == [0, 1, 2]
 }
 
+fn order_of(scripts: [List<Int>]) -> List<Size> {
+  SideBySide.of(scripts.map(script => Task.of(script))).turns.map(turn => turn.task)
+}
+
+test "it isn't a tie just because either order has the same peak" {
+  // The longer descent goes first.
+  expect order_of([[1, -1], [5, -5]]) == [1, 0] and order_of([[5, -5], [1, -1]]) == [0, 1]
+
+  // Of two that end below their start, the smaller climb does.
+  expect order_of([[2, -9], [1, -2], [20]]) == [1, 0, 2]
+  expect order_of([[1, -2], [2, -9], [20]]) == [0, 1, 2]
+
+  // One that ends below its start goes before one that doesn't.
+  expect order_of([[0], [-1]]) == [1, 0] and order_of([[-1], [0]]) == [0, 1]
+}
+
+test "hills tie on their climb or their descent, whatever they leave in use" {
+  expect order_of([[3, -4], [3, -9]]) == [0, 1] and order_of([[3, -9], [3, -4]]) == [0, 1]
+  expect order_of([[2, -2], [7, -2]]) == [0, 1] and order_of([[7, -2], [2, -2]]) == [0, 1]
+}
+
+test "a tie is settled for each hill, and not in favor of the task that's running" {
+  expect order_of([[3, -2], [9, -8, 4, -2]]) == [1, 0, 1]
+}
+
+test "ties keep their order in a long list" {
+  scripts: List<List<Int>> = List.filled_by(5000, at => [10 + at % 7, -(at % 3)])
+  positions = List.filled_by(scripts.size, at => Size(at))
+  expect order_of(scripts)
+    == [2, 1, 0].flat_map(descent => positions.filter(at => at % 3 == descent))
+}
+
 test "tasks with no steps get no turns" {
   plan = SideBySide.of(List.filled(each(0, 2), Task.of([])))
   expect plan.turns.is_empty() and plan.profile.best_peak() == 0 and plan.profile.worst_peak() == 0
@@ -83,7 +115,11 @@ fn span_of(script: [Int]) -> Int {
 }
 
 fn expect_exact(scripts: [List<Int>]) {
-  plan = SideBySide.of(scripts.map(script => Task.of(script)))
+  tasks = scripts.map(script => Task.of(script))
+  plan = SideBySide.of(tasks)
+  expect plan.turns.flat_map(turn => List.filled(turn.to - turn.from, turn.task))
+    == owners_by_rule(tasks)
+
   var known = Map<List<Int>, Peaks>()
   peaks = search(scripts, List.filled(scripts.size, 0), 0, edit known)
   expect plan.profile.best_peak() == peaks.best and plan.profile.worst_peak() == peaks.worst
@@ -128,4 +164,19 @@ fn search(
 
   known[done] = peaks
   peaks
+}
+
+// The model of the order in NOTES.md, which gives the task that takes each step.
+fn owners_by_rule(tasks: [Task]) -> List<Size> {
+  var waiting = tasks.map(task => task.hills), owners = List<Size>()
+  loop {
+    var candidates = List<(Int, Int, Size)>()
+    for at, hills in waiting {
+      hill = hills.first() else continue
+      candidates.push(if hill.net < 0 { (0, hill.peak, at) } else { (1, hill.net - hill.peak, at) })
+    }
+
+    (_, _, owner) = candidates.min() else return owners
+    owners.grow_by(waiting[owner].remove(0).step_count, owner)
+  }
 }

@@ -22,6 +22,16 @@ test "either grouping of three tasks gives what their steps would together" (
   expect_same(task_of(a).then(task_of(b).then(task_of(c))), whole)
 }
 
+test "every short task has the same hills wherever it's joined, ties included" {
+  for n in 0..5.pow(6) {
+    changes = List.filled_by(6, at => n / 5.pow(at) % 5 - 2)
+    whole = Task.of(changes)
+    for cut in 1..changes.size {
+      expect_same(Task.of(changes[..cut]).then(Task.of(changes[cut..])), whole)
+    }
+  }
+}
+
 test "repeating a task gives what writing it out would" (changes: List<Change>) {
   var written = List<Change>()
   for count in 0..12 {
