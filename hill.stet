@@ -57,6 +57,15 @@ internal fn push_hill(
 
 // The claims above are written in these terms.
 
+// The order that `rank` packs into one number. Two hills tie if neither is the more urgent.
+pub spec fn Hill.is_more_urgent(self, other: Hill) -> Bool {
+  if @net < 0 {
+    other.net >= 0 or @peak < other.peak
+  } else {
+    other.net >= 0 and @peak - @net > other.peak - other.net
+  }
+}
+
 internal spec fn Hill.summarizes(self, run: [Int]) -> Bool {
   @step_count == run.size
     and @peak == peak_of(run)

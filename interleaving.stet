@@ -1,5 +1,6 @@
 // What an interleaving is, and what happens when one is run.
 
+import ./hill { Hill, steps_in }
 import ./run { peak_is_highest_level, peak_of, peak_of_joined }
 import ./task { Task }
 
@@ -16,6 +17,11 @@ internal fn push_turn(edit turns: List<Turn>, turn: Turn, tasks: ProofOnly<List<
     == replay(tasks, old turns) + tasks[turn.task].changes[turn.from..turn.to]
   claim every task in 0..tasks.size {
     steps_done(turns, task) == if task == turn.task { turn.to } else { steps_done(old turns, task) }
+  }
+
+  claim if takes_longest_turns(old turns) { takes_longest_turns(turns) }
+  claim if runs_hills_in_order(tasks, old turns) and none_is_overtaken(tasks, turns) {
+    runs_hills_in_order(tasks, turns)
   }
 
   if edit turns.last() is some(last) and last.task == turn.task {
@@ -55,4 +61,34 @@ pub spec fn replay(tasks: [Task], turns: [Turn]) -> [Int] {
 
   last = turns.last() else return []
   replay(tasks, turns[..turns.size - 1]) + tasks[last.task].changes[last.from..last.to]
+}
+
+// Whether no task has two turns in a row.
+pub spec fn takes_longest_turns(turns: [Turn]) -> Bool {
+  every at in 1..turns.size { turns[at - 1].task != turns[at].task }
+}
+
+// Whether, at the end of each turn, no hill has been overtaken.
+pub spec fn runs_hills_in_order(tasks: [Task], turns: [Turn]) -> Bool {
+  turns.is_empty()
+    or (runs_hills_in_order(tasks, turns[..turns.size - 1]) and none_is_overtaken(tasks, turns))
+}
+
+// Whether each hill that has begun has ended, and so has every hill that goes before it.
+pub spec fn none_is_overtaken(tasks: [Task], turns: [Turn]) -> Bool {
+  opaque
+
+  every a in 0..tasks.size, b in 0..tasks.size {
+    every i in 0..tasks[a].hills.size, j in 0..tasks[b].hills.size {
+      has_begun = steps_done(turns, b) > steps_in(tasks[b].hills, j)
+      if has_begun and goes_no_later(tasks[a].hills[i], a, tasks[b].hills[j], b) {
+        steps_done(turns, a) >= steps_in(tasks[a].hills, i + 1)
+      }
+    }
+  }
+}
+
+// The more urgent hill goes first. If they tie, it's the one whose task is earlier in the list.
+pub spec fn goes_no_later(hill: Hill, task: Int, other: Hill, other_task: Int) -> Bool {
+  hill.is_more_urgent(other) or (not other.is_more_urgent(hill) and task <= other_task)
 }

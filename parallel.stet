@@ -6,13 +6,14 @@ import ./hill {
 }
 import ./interleaving {
   Turn, in_use, is_interleaving, keeps_order, level_at, levels_add_up, nets_add_up, peaks_add_up,
-  push_turn, replay, steps_done,
+  push_turn, replay, goes_no_later, none_is_overtaken, runs_hills_in_order, takes_longest_turns,
+  steps_done,
 }
 import ./profile { Profile }
 import ./run { peak_of, peak_of_joined }
 import ./task { Task }
 
-part proofs/lowest_peak, proofs/parallel
+part proofs/lowest_peak, proofs/parallel, proofs/ties
 
 pub data SideBySide {
   // Summarizes all the ways that the tasks can interleave.
@@ -25,6 +26,10 @@ pub data SideBySide {
 // lowest.
 pub fn SideBySide.of(tasks: [Task]) -> SideBySide fails TooLarge {
   claim if succeeds { is_interleaving(tasks, result.turns) }
+  claim if succeeds {
+    runs_hills_in_order(tasks, result.turns) and takes_longest_turns(result.turns)
+  }
+
   claim if succeeds {
     peak_of(replay(tasks, result.turns)) == result.profile.best_peak()
   }
@@ -74,7 +79,7 @@ fn bounds_together(tasks: [Task]) -> Bounds fails TooLarge {
 data Entry { task: Size, rank: Int }
 
 fn hills_by_rank(tasks: [Task]) -> List<Entry> {
-  claim has_every_hill(result, tasks) and is_by_rank(result, tasks)
+  claim has_every_hill(result, tasks) and is_by_rank(result, tasks) and has_ties_by_task(result)
 
   var queue = List<Entry>()
   for at, task in tasks {
@@ -85,6 +90,7 @@ fn hills_by_rank(tasks: [Task]) -> List<Entry> {
 
   proof entries_have_every_hill(tasks, tasks.size)
   queue.sort_by_int(entry => entry.rank)
+  proof sorting_keeps_ties_by_task(tasks, queue)
   queue
 }
 
@@ -92,9 +98,10 @@ data Progress { hills: Size = 0, steps: Int = 0 }
 
 // Runs the hills in the queue's order, and returns the turns and their peak.
 fn take_turns(tasks: [Task], queue: [Entry]) -> (List<Turn>, Int) {
-  proved require has_every_hill(queue, tasks), is_by_rank(queue, tasks)
+  proved require has_every_hill(queue, tasks), is_by_rank(queue, tasks), has_ties_by_task(queue)
   claim is_interleaving(tasks, result.0) and result.1 == peak_of(replay(tasks, result.0))
   claim is_unavoidable(tasks, result.1)
+  claim runs_hills_in_order(tasks, result.0) and takes_longest_turns(result.0)
 
   var progress = List.filled(tasks.size, Progress {}), turns = List<Turn>(), level = 0, peak = 0
   for at, entry in queue {
@@ -105,6 +112,7 @@ fn take_turns(tasks: [Task], queue: [Entry]) -> (List<Turn>, Int) {
     }
 
     invariant level == replay(tasks, turns).sum() and peak == peak_of(replay(tasks, turns))
+    invariant runs_hills_in_order(tasks, turns) and takes_longest_turns(turns)
 
     // Every interleaving goes at least this high. proofs/lowest_peak.stet says why.
     invariant is_unavoidable(tasks, peak)
@@ -118,6 +126,7 @@ fn take_turns(tasks: [Task], queue: [Entry]) -> (List<Turn>, Int) {
     spec before = turns
     push_turn(edit turns, turn, proof_only(tasks))
     proof next_hill_is_unavoidable(tasks, queue, at, before, turns)
+    proof queue_lets_none_overtake(tasks, queue, at, turns)
     progress[entry.task] = Progress { hills: done.hills + 1, steps: turn.to }
     peak = max(peak, level + hill.peak)
     level += hill.net
