@@ -10,7 +10,7 @@ import ./interleaving {
   steps_done,
 }
 import ./profile { Profile }
-import ./run { peak_of, peak_of_joined }
+import ./run { peak_of, peak_of_joined, span_of, valley_of }
 import ./task { Task }
 
 part proofs/lowest_peak, proofs/parallel, proofs/ties
@@ -25,6 +25,7 @@ pub data SideBySide {
 // Finds the worst peak of some tasks that run at the same time, and an interleaving with the
 // lowest.
 pub fn SideBySide.of(tasks: [Task]) -> SideBySide fails TooLarge {
+  claim if total_span(tasks) > Int.max_value() { fails :amount } else { succeeds }
   claim if succeeds { is_interleaving(tasks, result.turns) }
   claim if succeeds {
     runs_hills_in_order(tasks, result.turns) and takes_longest_turns(result.turns)
@@ -66,11 +67,22 @@ pub fn SideBySide.of(tasks: [Task]) -> SideBySide fails TooLarge {
   SideBySide { profile: Profile.with_fixed_net(bounds, best_peak), turns }
 }
 
+// The distance from every task being at its lowest to every task being at its highest.
+pub spec fn total_span(tasks: [Task]) -> Int { tasks.sum(task => span_of(task.changes)) }
+
 fn bounds_together(tasks: [Task]) -> Bounds fails TooLarge {
   claim if succeeds { is_total(result, tasks) }
+  claim if total_span(tasks) > Int.max_value() { fails :amount } else { succeeds }
 
   var bounds = Bounds.of([])
-  for task in tasks { bounds = bounds.alongside(task.bounds) }
+  for at, task in tasks {
+    invariant is_total(bounds, tasks[..at])
+    invariant bounds.highest - bounds.lowest == total_span(tasks[..at])
+
+    prove total_span(tasks[at + 1..]) >= 0
+    prove total_span(tasks[..at]) + span_of(task.changes) <= total_span(tasks)
+    bounds = bounds.alongside(task.bounds)
+  }
 
   bounds
 }

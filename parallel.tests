@@ -105,11 +105,11 @@ test "tasks are interleaved exactly at the largest scale that fits" (seed: u64) 
     scripts.push(List.filled_by(rng.below(9), _ => rng.below(19) - 9))
   }
 
-  factor = Int.max_value() / scripts.sum(script => span_of(script))
+  factor = Int.max_value() / scripts.sum(script => model_span(script))
   expect_exact(scripts.map(script => script.map(change => change * factor)))
 }
 
-fn span_of(script: [Int]) -> Int {
+fn model_span(script: [Int]) -> Int {
   levels = List.filled_by(script.size + 1, done => script[..done].sum()).sorted()
   levels[script.size] - levels[0]
 }

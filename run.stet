@@ -14,6 +14,9 @@ pub spec fn valley_of(run: [Int]) -> Int {
   if run.is_empty() { 0 } else { min(valley_of(run[..run.size - 1]), run.sum()) }
 }
 
+// The distance from the lowest level of a run to its highest.
+pub spec fn span_of(run: [Int]) -> Int { peak_of(run) - valley_of(run) }
+
 pub proof fn peak_is_highest_level(run: [Int]) {
   claim every done in 0..=run.size { run[..done].sum() <= peak_of(run) }
   claim any done in 0..=run.size { run[..done].sum() == peak_of(run) }
@@ -23,8 +26,19 @@ pub proof fn peak_of_joined(first: [Int], second: [Int]) {
   claim peak_of(first + second) == max(peak_of(first), first.sum() + peak_of(second))
 }
 
+pub proof fn valley_of_joined(first: [Int], second: [Int]) {
+  claim valley_of(first + second) == min(valley_of(first), first.sum() + valley_of(second))
+}
+
+pub proof fn span_of_joined(first: [Int], second: [Int]) {
+  claim span_of(first + second) >= max(span_of(first), span_of(second))
+
+  peak_of_joined(first, second)
+  valley_of_joined(first, second)
+}
+
 pub spec fn repeated(run: [Int], count: Int) -> [Int] {
-  claim result.sum() == max(count, 0) * run.sum()
+  claim result.sum() == max(count, 0) * run.sum() and result.size == max(count, 0) * run.size
 
   if count <= 0 { [] } else { repeated(run, count - 1) + run }
 }

@@ -3,7 +3,10 @@
 import ./bounds { Bounds, Count, TooLarge }
 import ./hill { Hill, hill_in_outline, outline_prefix, outlines, push_hill, ranks_rise, steps_in }
 import ./profile { Profile }
-import ./run { peak_of, peak_of_joined, repeats_joined, repeated }
+import ./run {
+  peak_of, peak_of_joined, repeated, repeats_joined, span_of, span_of_joined, valley_of,
+  valley_of_joined,
+}
 
 // A series of steps, of which only the important peaks and valleys are kept.
 pub type Task {
@@ -14,12 +17,13 @@ pub type Task {
   pub readonly changes: ProofOnly<List<Int>>,
 }
   claim @step_count == @changes.size and outlines(@hills, @changes) and ranks_rise(@hills)
-  claim @bounds.highest == peak_of(@changes)
+  claim @bounds.highest == peak_of(@changes) and @bounds.lowest == valley_of(@changes)
   claim @bounds.min_net == @changes.sum() and @bounds.max_net == @changes.sum()
 
 // A positive change takes that amount, and a negative one releases it.
 pub fn Task.of(changes: [Int]) -> Task fails TooLarge {
   claim if succeeds { result.changes == changes }
+  claim if span_of(changes) > Int.max_value() { fails :amount } else { succeeds }
 
   bounds = Bounds.of(changes)
   var hills = List<Hill>()
@@ -32,11 +36,16 @@ pub fn Task.of(changes: [Int]) -> Task fails TooLarge {
 
 // One task that has this one's steps, and then the next one's.
 pub fn Task.then(take self, next: Task) -> Task fails TooLarge {
-  claim if succeeds { result.changes == old @changes + next.changes }
+  spec all = old @changes + next.changes
+  claim if succeeds { result.changes == all }
+  claim fails == (is_too_large(all, :amount) or is_too_large(all, :step_count))
+  claim if fails reason { is_too_large(all, reason) }
 
+  spec earlier = @changes
+  proof peak_of_joined(earlier, next.changes)
+  proof valley_of_joined(earlier, next.changes)
   bounds = @bounds.then(next.bounds)
   step_count = @step_count.checked_add(next.step_count) else fail :step_count
-  spec earlier = @changes
   var hills = take @hills
   proof outline_prefix(next.hills, next.changes, 0)
   for at, hill in next.hills {
@@ -50,21 +59,29 @@ pub fn Task.then(take self, next: Task) -> Task fails TooLarge {
     )
   }
 
-  proof peak_of_joined(earlier, next.changes)
   Task { step_count, hills, bounds, changes: proof_only(earlier + next.changes) }
 }
 
 // One task that has this one's steps `count` times over.
 pub fn Task.repeated(self, count: Count) -> Task fails TooLarge {
-  claim if succeeds { result.changes == repeated(@changes, count) }
+  spec all = repeated(@changes, count)
+  claim if succeeds { result.changes == all }
+  claim fails == (is_too_large(all, :amount) or is_too_large(all, :step_count))
+  claim if fails reason { is_too_large(all, reason) }
   claim terminates
 
   if count == 0 { return Task.of([]) }
 
+  // If some of the rounds are too large, then so is the whole.
+  proof {
+    repeats_joined(@changes, count / 2, count / 2)
+    span_of_joined(repeated(@changes, count / 2), repeated(@changes, count / 2))
+    span_of_joined(repeated(@changes, count / 2 * 2), @changes)
+  }
+
   // allow(deep-input): each call halves the count
   half = @repeated(count / 2)
   even = half.then(half)
-  proof repeats_joined(@changes, count / 2, count / 2)
   if count % 2 == 0 { even } else { even.then(self) }
 }
 
@@ -87,4 +104,12 @@ pub fn Task.profile(self) -> Profile {
   claim result.covers(@changes) and result.best_peak() == @peak() and result.worst_peak() == @peak()
 
   Profile.with_fixed_net(@bounds, @peak())
+}
+
+// Whether a task with these steps would be too large for this reason.
+pub spec fn is_too_large(changes: [Int], reason: TooLarge) -> Bool {
+  match reason {
+    :amount => span_of(changes) > Int.max_value()
+    :step_count => changes.size > Int.max_value()
+  }
 }

@@ -2,6 +2,7 @@ part of parallel
 
 spec fn is_total(bounds: Bounds, tasks: [Task]) -> Bool {
   bounds.highest == tasks.sum(task => peak_of(task.changes))
+    and bounds.lowest == tasks.sum(task => valley_of(task.changes))
     and bounds.min_net == tasks.sum(task => task.changes.sum())
     and bounds.max_net == bounds.min_net
 }
