@@ -1,10 +1,13 @@
 // What an interleaving is, and what happens when one is run.
 
 import ./hill { Hill, steps_in }
-import ./run { peak_is_highest_level, peak_of, peak_of_joined }
+import ./run {
+  peak_is_highest_level, peak_of, peak_of_joined, valley_is_lowest_level, valley_of,
+  valley_of_joined,
+}
 import ./task { Task }
 
-part proofs/interleaving
+part proofs/extreme_levels, proofs/interleaving
 
 // Run the steps `from..to` of the task at this position in the list, while the others wait.
 pub data Turn { task: Size, from: Int, to: Int }
@@ -30,6 +33,9 @@ internal fn push_turn(edit turns: List<Turn>, turn: Turn, tasks: ProofOnly<List<
     turns.push(turn)
   }
 }
+
+// Any number of turns, even more than a program could hold.
+pub spec data Schedule { turns: List<Turn> }
 
 // Whether the turns run every step of every task once, in that task's own order.
 pub spec fn is_interleaving(tasks: [Task], turns: [Turn]) -> Bool {

@@ -5,9 +5,9 @@ import ./hill {
   Hill, hill_in_outline, is_on_a_slope, outline_prefix, outlines, ranks_rise, steps_in,
 }
 import ./interleaving {
-  Turn, in_use, is_interleaving, keeps_order, level_at, levels_add_up, nets_add_up, peaks_add_up,
-  push_turn, replay, goes_no_later, none_is_overtaken, runs_hills_in_order, takes_longest_turns,
-  steps_done,
+  Schedule, Turn, extremes_are_reached, valleys_add_up, in_use, is_interleaving, keeps_order,
+  level_at, levels_add_up, nets_add_up, peaks_add_up, push_turn, replay, goes_no_later,
+  none_is_overtaken, runs_hills_in_order, takes_longest_turns, steps_done,
 }
 import ./profile { Profile }
 import ./run { peak_of, peak_of_joined, span_of, valley_of }
@@ -45,25 +45,35 @@ pub fn SideBySide.of(tasks: [Task]) -> SideBySide fails TooLarge {
   }
 
   claim if succeeds {
-    every turns: List<Turn> {
-      if is_interleaving(tasks, turns) {
-        result.profile.best_peak() <= peak_of(replay(tasks, turns)) <= result.profile.worst_peak()
-          and result.profile.covers(replay(tasks, turns))
+    every order: Schedule {
+      if is_interleaving(tasks, order.turns) {
+        run = replay(tasks, order.turns)
+        result.profile.best_peak() <= peak_of(run) <= result.profile.worst_peak()
+          and result.profile.covers(run)
       }
+    }
+  }
+
+  claim if succeeds {
+    any order: Schedule {
+      is_interleaving(tasks, order.turns)
+        and peak_of(replay(tasks, order.turns)) == result.profile.worst_peak()
     }
   }
 
   bounds = bounds_together(tasks)
   (turns, best_peak) = take_turns(tasks, hills_by_rank(tasks))
-  prove every other: List<Turn> {
-    if is_interleaving(tasks, other) {
-      peak_of(replay(tasks, other)) <= bounds.highest and replay(tasks, other).sum() == net
+  prove every order: Schedule {
+    if is_interleaving(tasks, order.turns) {
+      peak_of(replay(tasks, order.turns)) <= bounds.highest
+        and replay(tasks, order.turns).sum() == net
     }
   } by {
-    peaks_add_up(tasks, other)
-    nets_add_up(tasks, other)
+    peaks_add_up(tasks, order.turns)
+    nets_add_up(tasks, order.turns)
   }
 
+  proof extremes_are_reached(tasks)
   SideBySide { profile: Profile.with_fixed_net(bounds, best_peak), turns }
 }
 

@@ -22,6 +22,11 @@ pub proof fn peak_is_highest_level(run: [Int]) {
   claim any done in 0..=run.size { run[..done].sum() == peak_of(run) }
 }
 
+pub proof fn valley_is_lowest_level(run: [Int]) {
+  claim every done in 0..=run.size { run[..done].sum() >= valley_of(run) }
+  claim any done in 0..=run.size { run[..done].sum() == valley_of(run) }
+}
+
 pub proof fn peak_of_joined(first: [Int], second: [Int]) {
   claim peak_of(first + second) == max(peak_of(first), first.sum() + peak_of(second))
 }

@@ -76,3 +76,33 @@ internal proof fn peaks_add_up(tasks: [Task], turns: [Turn]) {
     peak_of_joined(changes[..last.to], changes[last.to..])
   }
 }
+
+proof fn others_are_over_their_valleys(tasks: [Task], turns: [Turn], running: Int, count: Int) {
+  require 0 <= count <= tasks.size, 0 <= running < tasks.size
+
+  spec clearance =
+    level_at(tasks[running], steps_done(turns, running)) - valley_of(tasks[running].changes)
+  claim in_use(tasks, turns, count) - (if running < count { clearance } else { 0 })
+    >= tasks[..count].sum(task => valley_of(task.changes))
+
+  if count > 0 {
+    others_are_over_their_valleys(tasks, turns, running, count - 1)
+    valley_is_lowest_level(tasks[count - 1].changes)
+  }
+}
+
+internal proof fn valleys_add_up(tasks: [Task], turns: [Turn]) {
+  require keeps_order(tasks, turns)
+  claim valley_of(replay(tasks, turns)) >= tasks.sum(task => valley_of(task.changes))
+
+  if turns.last() is some(last) {
+    earlier = turns[..turns.size - 1]
+    changes = tasks[last.task].changes
+    valleys_add_up(tasks, earlier)
+    levels_add_up(tasks, earlier)
+    others_are_over_their_valleys(tasks, earlier, last.task, tasks.size)
+    valley_of_joined(replay(tasks, earlier), changes[last.from..last.to])
+    valley_of_joined(changes[..last.from], changes[last.from..last.to])
+    valley_of_joined(changes[..last.to], changes[last.to..])
+  }
+}

@@ -9,8 +9,8 @@
 part of parallel
 
 spec fn is_unavoidable(tasks: [Task], peak: Int) -> Bool {
-  every turns: List<Turn> {
-    if is_interleaving(tasks, turns) { peak <= peak_of(replay(tasks, turns)) }
+  every order: Schedule {
+    if is_interleaving(tasks, order.turns) { peak <= peak_of(replay(tasks, order.turns)) }
   }
 }
 
@@ -217,12 +217,12 @@ proof fn climb_is_unavoidable(tasks: [Task], ours: [Turn], owner: Int, height: I
   claim is_unavoidable(tasks, replay(tasks, ours).sum() + height)
 
   levels_add_up(tasks, ours)
-  prove every turns: List<Turn> {
-    if is_interleaving(tasks, turns) {
-      replay(tasks, ours).sum() + height <= peak_of(replay(tasks, turns))
+  prove every order: Schedule {
+    if is_interleaving(tasks, order.turns) {
+      replay(tasks, ours).sum() + height <= peak_of(replay(tasks, order.turns))
     }
   } by {
-    first_to_climb(tasks, ours, height, turns, owner)
+    first_to_climb(tasks, ours, height, order.turns, owner)
   }
 }
 
@@ -233,16 +233,17 @@ proof fn descent_is_unavoidable(tasks: [Task], ours: [Turn], owner: Int, height:
   claim is_unavoidable(tasks, replay(tasks, ours).sum() + height)
 
   levels_add_up(tasks, ours)
-  prove every turns: List<Turn> {
-    if is_interleaving(tasks, turns) {
-      replay(tasks, ours).sum() + height <= peak_of(replay(tasks, turns))
+  prove every order: Schedule {
+    if is_interleaving(tasks, order.turns) {
+      replay(tasks, ours).sum() + height <= peak_of(replay(tasks, order.turns))
     }
   } by {
-    last_to_descend(tasks, ours, height, turns, owner)
+    last_to_descend(tasks, ours, height, order.turns, owner)
     prove every task in 0..tasks.size {
-      replay(tasks, turns).sum() - replay(tasks, ours).sum() >= excess(tasks, ours, turns, task)
+      replay(tasks, order.turns).sum() - replay(tasks, ours).sum()
+        >= excess(tasks, ours, order.turns, task)
     } by {
-      excesses_add_up(tasks, ours, turns, task, tasks.size)
+      excesses_add_up(tasks, ours, order.turns, task, tasks.size)
     }
   }
 }
