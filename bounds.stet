@@ -1,6 +1,7 @@
 // The extremes of some work over all the ways that it can run. Every amount's range is checked
 // here.
 
+import ./extent { Extent }
 import ./run { peak_of, valley_of }
 
 pub type Count = Int where it >= 0
@@ -64,6 +65,9 @@ internal fn Bounds.of(changes: [Int]) -> Bounds fails TooLarge {
 }
 
 internal fn Bounds.then(self, next: Bounds) -> Bounds fails TooLarge {
+  spec exact = @extent().then(next.extent())
+  claim if exact.fits() { succeeds and result.extent() == exact } else { fails :amount }
+
   checked(
     min(i128(@lowest), i128(@min_net) + next.lowest),
     max(i128(@highest), i128(@max_net) + next.highest),
@@ -73,6 +77,9 @@ internal fn Bounds.then(self, next: Bounds) -> Bounds fails TooLarge {
 }
 
 internal fn Bounds.or(self, other: Bounds) -> Bounds fails TooLarge {
+  spec exact = @extent().or(other.extent())
+  claim if exact.fits() { succeeds and result.extent() == exact } else { fails :amount }
+
   checked(
     min(@lowest, other.lowest),
     max(@highest, other.highest),
@@ -84,6 +91,9 @@ internal fn Bounds.or(self, other: Bounds) -> Bounds fails TooLarge {
 // Each extreme is in either the first round or the last.
 internal fn Bounds.repeated(self, count: Count) -> Bounds fails TooLarge {
   proved require count > 0
+
+  spec exact = @extent().repeated(count)
+  claim if exact.fits() { succeeds and result.extent() == exact } else { fails :amount }
 
   earlier_rounds = i128(count - 1)
   checked(
@@ -102,4 +112,8 @@ internal fn Bounds.alongside(self, other: Bounds) -> Bounds fails TooLarge {
     i128(@min_net) + other.min_net,
     i128(@max_net) + other.max_net,
   )
+}
+
+internal spec fn Bounds.extent(self) -> Extent {
+  Extent { lowest: @lowest, highest: @highest, min_net: @min_net, max_net: @max_net }
 }

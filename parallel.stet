@@ -1,6 +1,7 @@
 // Plain tasks that run side by side, and share the resource.
 
 import ./bounds { Bounds, TooLarge }
+import ./extent { Extent }
 import ./hill {
   Hill, hill_in_outline, is_on_a_slope, outline_prefix, outlines, ranks_rise, steps_in,
 }
@@ -12,6 +13,7 @@ import ./interleaving {
 import ./profile { Profile }
 import ./run { peak_of, peak_of_joined, span_of, valley_of }
 import ./task { Task }
+import ./work { Run, Work, extent_says_what_fits, run_is_reached, stays_in }
 
 part proofs/lowest_peak, proofs/parallel, proofs/ties
 
@@ -26,6 +28,8 @@ pub data SideBySide {
 // lowest.
 pub fn SideBySide.of(tasks: [Task]) -> SideBySide fails TooLarge {
   claim if total_span(tasks) > Int.max_value() { fails :amount } else { succeeds }
+  spec whole = Work.side_by_side(tasks)
+  claim if whole.fits() { succeeds and result.profile.work == whole } else { fails :amount }
   claim if succeeds { is_interleaving(tasks, result.turns) }
   claim if succeeds {
     runs_hills_in_order(tasks, result.turns) and takes_longest_turns(result.turns)
@@ -61,6 +65,8 @@ pub fn SideBySide.of(tasks: [Task]) -> SideBySide fails TooLarge {
     }
   }
 
+  proof extent_of_tasks(tasks)
+  proof extent_says_what_fits(whole, total_extent(tasks))
   bounds = bounds_together(tasks)
   (turns, best_peak) = take_turns(tasks, hills_by_rank(tasks))
   prove every order: Schedule {
@@ -74,7 +80,7 @@ pub fn SideBySide.of(tasks: [Task]) -> SideBySide fails TooLarge {
   }
 
   proof extremes_are_reached(tasks)
-  SideBySide { profile: Profile.with_fixed_net(bounds, best_peak), turns }
+  SideBySide { profile: Profile.with_fixed_net(bounds, best_peak, proof_only(whole)), turns }
 }
 
 // The distance from every task being at its lowest to every task being at its highest.

@@ -2,15 +2,28 @@
 
 import ./bounds { Bounds, Count, TooLarge }
 import ./choices { Choices }
+import ./extent { Extent }
 import ./frontier { Outcome, Spare }
 import ./run { peak_of }
+import ./work {
+  Run, Work, extent_of_choice, extent_of_repetition, extent_of_sequence, extent_of_steps,
+  extent_says_what_fits,
+}
 
 // A summary of all the ways that some work can run. Amounts are relative to its start.
-pub type Profile { bounds: Bounds, choices: Choices }
+pub type Profile {
+  bounds: Bounds,
+  choices: Choices,
+  // The work that was summarized. It's only for claims, and is never built.
+  pub readonly work: ProofOnly<Work>,
+}
+  claim @work.has_extent(@bounds.extent())
 
 // Summarizes a series of steps. A positive change takes that amount, and a negative one releases
 // it.
 pub fn Profile.of(changes: [Int]) -> Profile fails TooLarge {
+  spec whole = Work.steps(changes)
+  claim if whole.fits() { succeeds and result.work == whole } else { fails :amount }
   claim if succeeds {
     result.covers(changes)
       and result.best_peak() == peak_of(changes)
@@ -21,19 +34,27 @@ pub fn Profile.of(changes: [Int]) -> Profile fails TooLarge {
     result.min_net() == changes.sum() and result.max_net() == changes.sum()
   }
 
+  proof extent_of_steps(changes)
+  proof extent_says_what_fits(whole, Extent.of(changes))
   bounds = Bounds.of(changes)
-  Profile.with_fixed_net(bounds, bounds.highest)
+  Profile.with_fixed_net(bounds, bounds.highest, proof_only(whole))
 }
 
 // If every run has the same net, the one with the lowest peak is the best whatever surrounds it.
-internal fn Profile.with_fixed_net(bounds: Bounds, best_peak: Int) -> Profile {
-  proved require bounds.min_net == bounds.max_net
+internal fn Profile.with_fixed_net(
+  bounds: Bounds,
+  best_peak: Int,
+  work: ProofOnly<Work>,
+) -> Profile {
+  proved require bounds.min_net == bounds.max_net, work.has_extent(bounds.extent())
 
-  Profile { bounds, choices: Choices.of(Outcome { peak: best_peak, net: bounds.min_net }) }
+  Profile { bounds, choices: Choices.of(Outcome { peak: best_peak, net: bounds.min_net }), work }
 }
 
 // This work, followed by the next.
 pub fn Profile.then(self, next: Profile) -> Profile fails TooLarge {
+  spec whole = Work.sequence(@work, next.work)
+  claim if whole.fits() { succeeds and result.work == whole } else { fails :amount }
   claim if succeeds {
     result.worst_peak() == max(@worst_peak(), @max_net() + next.worst_peak())
   }
@@ -44,11 +65,19 @@ pub fn Profile.then(self, next: Profile) -> Profile fails TooLarge {
     every spare: Spare { result.need(spare.amount) == @need(next.need(spare.amount)) }
   }
 
-  Profile { bounds: @bounds.then(next.bounds), choices: @choices.then(next.choices) }
+  proof extent_of_sequence(@work, next.work, @bounds.extent(), next.bounds.extent())
+  proof extent_says_what_fits(whole, @bounds.extent().then(next.bounds.extent()))
+  Profile {
+    bounds: @bounds.then(next.bounds),
+    choices: @choices.then(next.choices),
+    work: proof_only(whole),
+  }
 }
 
 // Either this work or the other.
 pub fn Profile.or(self, other: Profile) -> Profile fails TooLarge {
+  spec whole = Work.choice(@work, other.work)
+  claim if whole.fits() { succeeds and result.work == whole } else { fails :amount }
   claim if succeeds {
     result.worst_peak() == max(@worst_peak(), other.worst_peak())
   }
@@ -61,11 +90,19 @@ pub fn Profile.or(self, other: Profile) -> Profile fails TooLarge {
     }
   }
 
-  Profile { bounds: @bounds.or(other.bounds), choices: @choices.or(other.choices) }
+  proof extent_of_choice(@work, other.work, @bounds.extent(), other.bounds.extent())
+  proof extent_says_what_fits(whole, @bounds.extent().or(other.bounds.extent()))
+  Profile {
+    bounds: @bounds.or(other.bounds),
+    choices: @choices.or(other.choices),
+    work: proof_only(whole),
+  }
 }
 
 // This work, `count` times in a row. Each round may take different alternatives.
 pub fn Profile.repeated(self, count: Count) -> Profile fails TooLarge {
+  spec whole = @work.repeated(count)
+  claim if whole.fits() { succeeds and result.work == whole } else { fails :amount }
   claim if succeeds { result.min_net() == count * @min_net() }
   claim if succeeds { result.max_net() == count * @max_net() }
   claim if succeeds and count > 0 {
@@ -75,11 +112,27 @@ pub fn Profile.repeated(self, count: Count) -> Profile fails TooLarge {
   }
 
   if count == 0 { return Profile.of([]) }
-  Profile { bounds: @bounds.repeated(count), choices: @choices.repeated(count) }
+  proof extent_of_repetition(@work, @bounds.extent(), count)
+  proof extent_says_what_fits(whole, @bounds.extent().repeated(count))
+  Profile {
+    bounds: @bounds.repeated(count),
+    choices: @choices.repeated(count),
+    work: proof_only(whole),
+  }
 }
 
 // The most that the work could have in use at once.
-pub fn Profile.worst_peak(self) -> Int { @bounds.highest }
+pub fn Profile.worst_peak(self) -> Int {
+  claim every run: Run {
+    if @work.has_run(run.changes) { peak_of(run.changes) <= result }
+  }
+
+  claim any run: Run {
+    @work.has_run(run.changes) and peak_of(run.changes) == result
+  }
+
+  @bounds.highest
+}
 
 // The lowest peak that the work can have, if every choice is made with that aim. If it has
 // thousands of tradeoffs, this walks through its parts, once for each place that they're used.
@@ -90,13 +143,35 @@ pub fn Profile.best_peak(self) -> Int {
 }
 
 // The least that the work could leave in use when it ends.
-pub fn Profile.min_net(self) -> Int { @bounds.min_net }
+pub fn Profile.min_net(self) -> Int {
+  claim every run: Run {
+    if @work.has_run(run.changes) { run.changes.sum() >= result }
+  }
+
+  claim any run: Run { @work.has_run(run.changes) and run.changes.sum() == result }
+
+  @bounds.min_net
+}
 
 // The most that the work could leave in use when it ends.
-pub fn Profile.max_net(self) -> Int { @bounds.max_net }
+pub fn Profile.max_net(self) -> Int {
+  claim every run: Run {
+    if @work.has_run(run.changes) { run.changes.sum() <= result }
+  }
+
+  claim any run: Run { @work.has_run(run.changes) and run.changes.sum() == result }
+
+  @bounds.max_net
+}
 
 // Whether the work stays within the capacity that's free at its start, however it runs.
-pub fn Profile.is_safe(self, capacity: Int) -> Bool { @worst_peak() <= capacity }
+pub fn Profile.is_safe(self, capacity: Int) -> Bool {
+  claim result == every run: Run {
+    if @work.has_run(run.changes) { peak_of(run.changes) <= capacity }
+  }
+
+  @worst_peak() <= capacity
+}
 
 // The least capacity in which the work can run and still have `spare` free at the end.
 pub spec fn Profile.need(self, spare: Int) -> Int { @choices.need(spare) }

@@ -7,6 +7,7 @@ import ./run {
   peak_of, peak_of_joined, repeated, repeats_joined, span_of, span_of_joined, valley_of,
   valley_of_joined,
 }
+import ./work { Work, extent_of_steps }
 
 // A series of steps, of which only the important peaks and valleys are kept.
 pub type Task {
@@ -102,8 +103,10 @@ pub fn Task.net(self) -> Int {
 // The task as a profile, to combine with work that has alternatives.
 pub fn Task.profile(self) -> Profile {
   claim result.covers(@changes) and result.best_peak() == @peak() and result.worst_peak() == @peak()
+  claim result.work == Work.steps(@changes)
 
-  Profile.with_fixed_net(@bounds, @peak())
+  proof extent_of_steps(@changes)
+  Profile.with_fixed_net(@bounds, @peak(), proof_only(Work.steps(@changes)))
 }
 
 // Whether a task with these steps would be too large for this reason.

@@ -8,6 +8,7 @@ import ./interleaving
 import ./parallel
 import ./profile
 import ./task
+import ./work
 
 pub type Profile = profile.Profile
 pub type Task = task.Task
@@ -16,3 +17,7 @@ pub type SideBySide = parallel.SideBySide
 pub type Turn = interleaving.Turn
 pub type Count = bounds.Count
 pub type TooLarge = bounds.TooLarge
+
+// These are only for claims.
+pub type Work = work.Work
+pub type Run = work.Run

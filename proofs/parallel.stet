@@ -7,6 +7,39 @@ spec fn is_total(bounds: Bounds, tasks: [Task]) -> Bool {
     and bounds.max_net == bounds.min_net
 }
 
+spec fn total_extent(tasks: [Task]) -> Extent {
+  claim result.highest - result.lowest == total_span(tasks)
+
+  net = tasks.sum(task => task.changes.sum())
+  Extent {
+    lowest: tasks.sum(task => valley_of(task.changes)),
+    highest: tasks.sum(task => peak_of(task.changes)),
+    min_net: net,
+    max_net: net,
+  }
+}
+
+proof fn extent_of_tasks(tasks: [Task]) {
+  require tasks.size <= 1 << 48
+
+  spec whole = Work.side_by_side(tasks)
+  claim whole.has_extent(total_extent(tasks))
+
+  prove every order: Schedule {
+    if is_interleaving(tasks, order.turns) {
+      run = replay(tasks, order.turns)
+      stays_in(run, total_extent(tasks)) and whole.reaches(valley_of(run), peak_of(run), run.sum())
+    }
+  } by {
+    valleys_add_up(tasks, order.turns)
+    peaks_add_up(tasks, order.turns)
+    nets_add_up(tasks, order.turns)
+    run_is_reached(whole, Run { changes: replay(tasks, order.turns) })
+  }
+
+  extremes_are_reached(tasks)
+}
+
 spec fn entries_of(tasks: [Task], count: Size) -> [Entry] {
   require count <= tasks.size
 
