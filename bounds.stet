@@ -42,7 +42,7 @@ fn checked(lowest: i128, highest: i128, min_net: i128, max_net: i128) -> Bounds 
 }
 
 internal fn Bounds.of(changes: [Int]) -> Bounds fails TooLarge {
-  claim fails == (peak_of(changes) - valley_of(changes) > Int.max_value())
+  claim if Extent.of(changes).fits() { succeeds } else { fails :amount }
   claim if succeeds {
     result.highest == peak_of(changes) and result.lowest == valley_of(changes)
   }

@@ -80,6 +80,7 @@ pub fn SideBySide.of(tasks: [Task]) -> SideBySide fails TooLarge {
   }
 
   proof extremes_are_reached(tasks)
+  proof need_of_tasks(tasks, Schedule { turns })
   SideBySide { profile: Profile.with_fixed_net(bounds, best_peak, proof_only(whole)), turns }
 }
 

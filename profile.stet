@@ -7,8 +7,10 @@ import ./frontier { Outcome, Spare }
 import ./run { peak_of }
 import ./work {
   Run, Work, extent_of_choice, extent_of_repetition, extent_of_sequence, extent_of_steps,
-  extent_says_what_fits,
+  extent_says_what_fits, need_of_choice, need_of_sequence, need_of_steps, spare_counts_from_zero,
 }
+
+part proofs/profile
 
 // A summary of all the ways that some work can run. Amounts are relative to its start.
 pub type Profile {
@@ -18,6 +20,7 @@ pub type Profile {
   pub readonly work: ProofOnly<Work>,
 }
   claim @work.has_extent(@bounds.extent())
+  claim every spare: Spare { @work.needs(spare.amount, @choices.need(spare.amount)) }
 
 // Summarizes a series of steps. A positive change takes that amount, and a negative one releases
 // it.
@@ -36,6 +39,7 @@ pub fn Profile.of(changes: [Int]) -> Profile fails TooLarge {
 
   proof extent_of_steps(changes)
   proof extent_says_what_fits(whole, Extent.of(changes))
+  proof need_of_steps(changes, 0)
   bounds = Bounds.of(changes)
   Profile.with_fixed_net(bounds, bounds.highest, proof_only(whole))
 }
@@ -47,6 +51,8 @@ internal fn Profile.with_fixed_net(
   work: ProofOnly<Work>,
 ) -> Profile {
   proved require bounds.min_net == bounds.max_net, work.has_extent(bounds.extent())
+  proved require work.needs(0, best_peak)
+  claim result.work == work
 
   Profile { bounds, choices: Choices.of(Outcome { peak: best_peak, net: bounds.min_net }), work }
 }
@@ -65,8 +71,7 @@ pub fn Profile.then(self, next: Profile) -> Profile fails TooLarge {
     every spare: Spare { result.need(spare.amount) == @need(next.need(spare.amount)) }
   }
 
-  proof extent_of_sequence(@work, next.work, @bounds.extent(), next.bounds.extent())
-  proof extent_says_what_fits(whole, @bounds.extent().then(next.bounds.extent()))
+  proof sequence_is_exact(self, next)
   Profile {
     bounds: @bounds.then(next.bounds),
     choices: @choices.then(next.choices),
@@ -90,8 +95,7 @@ pub fn Profile.or(self, other: Profile) -> Profile fails TooLarge {
     }
   }
 
-  proof extent_of_choice(@work, other.work, @bounds.extent(), other.bounds.extent())
-  proof extent_says_what_fits(whole, @bounds.extent().or(other.bounds.extent()))
+  proof choice_is_exact(self, other)
   Profile {
     bounds: @bounds.or(other.bounds),
     choices: @choices.or(other.choices),
@@ -112,8 +116,7 @@ pub fn Profile.repeated(self, count: Count) -> Profile fails TooLarge {
   }
 
   if count == 0 { return Profile.of([]) }
-  proof extent_of_repetition(@work, @bounds.extent(), count)
-  proof extent_says_what_fits(whole, @bounds.extent().repeated(count))
+  proof repetition_is_exact(self, count)
   Profile {
     bounds: @bounds.repeated(count),
     choices: @choices.repeated(count),
@@ -138,7 +141,15 @@ pub fn Profile.worst_peak(self) -> Int {
 // thousands of tradeoffs, this walks through its parts, once for each place that they're used.
 pub fn Profile.best_peak(self) -> Int {
   claim result == @need(0)
+  claim every run: Run {
+    if @work.has_run(run.changes) { peak_of(run.changes) >= result }
+  }
 
+  claim any run: Run {
+    @work.has_run(run.changes) and peak_of(run.changes) == result
+  }
+
+  proof need_is_exact(self, Spare { amount: 0 })
   @choices.capacity_for(0)
 }
 

@@ -7,7 +7,7 @@ import ./run {
   peak_of, peak_of_joined, repeated, repeats_joined, span_of, span_of_joined, valley_of,
   valley_of_joined,
 }
-import ./work { Work, extent_of_steps }
+import ./work { Work, extent_of_steps, need_of_steps }
 
 // A series of steps, of which only the important peaks and valleys are kept.
 pub type Task {
@@ -106,6 +106,7 @@ pub fn Task.profile(self) -> Profile {
   claim result.work == Work.steps(@changes)
 
   proof extent_of_steps(@changes)
+  proof need_of_steps(@changes, 0)
   Profile.with_fixed_net(@bounds, @peak(), proof_only(Work.steps(@changes)))
 }
 

@@ -40,6 +40,18 @@ proof fn extent_of_tasks(tasks: [Task]) {
   extremes_are_reached(tasks)
 }
 
+proof fn need_of_tasks(tasks: [Task], best: Schedule) {
+  require is_interleaving(tasks, best.turns)
+
+  spec run = replay(tasks, best.turns)
+
+  require is_unavoidable(tasks, peak_of(run))
+
+  claim Work.side_by_side(tasks).needs(0, peak_of(run))
+
+  run_is_reached(:side_by_side(tasks), Run { changes: run })
+}
+
 spec fn entries_of(tasks: [Task], count: Size) -> [Entry] {
   require count <= tasks.size
 

@@ -71,6 +71,20 @@ proof fn runs_join(first: Work, second: Work, a: [Int], b: [Int]) {
   valley_of_joined(a, b)
 }
 
+proof fn all_runs_join(first: Work, second: Work) {
+  claim every a: Run, b: Run {
+    if first.has_run(a.changes) and second.has_run(b.changes) {
+      Work.sequence(first, second).reaches(
+        min(valley_of(a.changes), a.changes.sum() + valley_of(b.changes)),
+        max(peak_of(a.changes), a.changes.sum() + peak_of(b.changes)),
+        a.changes.sum() + b.changes.sum(),
+      )
+    }
+  } by {
+    runs_join(first, second, a.changes, b.changes)
+  }
+}
+
 spec fn joins_runs_of(run: [Int], first: Work, second: Work) -> Bool {
   any a: Run, b: Run {
     first.has_run(a.changes)
@@ -112,17 +126,7 @@ internal proof fn extent_of_sequence(first: Work, second: Work, x: Extent, y: Ex
     run_splits(first, second, run.changes)
   }
 
-  prove every a: Run, b: Run {
-    if first.has_run(a.changes) and second.has_run(b.changes) {
-      both.reaches(
-        min(valley_of(a.changes), a.changes.sum() + valley_of(b.changes)),
-        max(peak_of(a.changes), a.changes.sum() + peak_of(b.changes)),
-        a.changes.sum() + b.changes.sum(),
-      )
-    }
-  } by {
-    runs_join(first, second, a.changes, b.changes)
-  }
+  all_runs_join(first, second)
 }
 
 internal proof fn extent_of_choice(one: Work, other: Work, x: Extent, y: Extent) {
@@ -141,4 +145,57 @@ internal proof fn extent_of_repetition(body: Work, round: Extent, count: Int) {
     extent_of_sequence(body, body.repeated(count - 1), round, round.repeated(count - 1))
     one_more_round(round, count)
   }
+}
+
+// Whether this is the least capacity in which some run fits and ends with `spare` free.
+internal spec fn Work.needs(self, spare: Int, capacity: Int) -> Bool {
+  opaque
+
+  none_needs_less = every run: Run {
+    if @has_run(run.changes) { need_of_run(run.changes, spare) >= capacity }
+  }
+
+  none_needs_less and any run: Run {
+    @has_run(run.changes) and need_of_run(run.changes, spare) == capacity
+  }
+}
+
+internal spec fn need_of_run(run: [Int], spare: Int) -> Int { max(peak_of(run), run.sum() + spare) }
+
+internal proof fn need_of_steps(changes: [Int], spare: Int) {
+  claim Work.steps(changes).needs(spare, need_of_run(changes, spare))
+
+  run_is_reached(:steps(changes), Run { changes })
+}
+
+internal proof fn need_of_sequence(
+  first: Work,
+  second: Work,
+  spare: Int,
+  between: Int,
+  capacity: Int,
+) {
+  require second.needs(spare, between), first.needs(between, capacity)
+
+  spec both = Work.sequence(first, second)
+  claim both.needs(spare, capacity)
+
+  prove every run: Run {
+    if both.has_run(run.changes) { need_of_run(run.changes, spare) >= capacity }
+  } by {
+    run_splits(first, second, run.changes)
+  }
+
+  all_runs_join(first, second)
+}
+
+internal proof fn need_of_choice(one: Work, other: Work, spare: Int, x: Int, y: Int) {
+  require one.needs(spare, x), other.needs(spare, y)
+  claim Work.choice(one, other).needs(spare, min(x, y))
+}
+
+// A run's peak is at least its net, so leaving less than nothing free is no easier.
+internal proof fn spare_counts_from_zero(work: Work, spare: Int, capacity: Int) {
+  require work.needs(spare, capacity)
+  claim work.needs(max(spare, 0), capacity)
 }
