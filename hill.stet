@@ -4,7 +4,7 @@
 // between two of them is a hill. This is Abdel-Wahab and Kameda's decomposition for "scheduling to
 // minimize maximum cumulative cost".
 
-import ./run { peak_of, peak_of_joined }
+import ./run { peak_of, peak_of_joined, span_of, span_of_stretch }
 
 part proofs/hill
 
@@ -24,6 +24,8 @@ internal fn Hill.rank(self) -> Int {
 }
 
 fn Hill.then(self, next: Hill) -> Hill {
+  proved require @can_join(next)
+
   Hill {
     step_count: @step_count + next.step_count,
     peak: max(@peak, @net + next.peak),
@@ -40,6 +42,8 @@ internal fn push_hill(
   added: ProofOnly<List<Int>>,
 ) {
   proved require outlines(hills, earlier), ranks_rise(hills), hill.summarizes(added)
+  proved require span_of(earlier + added) <= Int.max_value(),
+    (earlier + added).size <= Int.max_value()
   claim outlines(hills, earlier + added) and ranks_rise(hills)
 
   spec run = earlier + added
@@ -47,6 +51,7 @@ internal fn push_hill(
   while hills.last() is some(last) and joined.rank() <= last.rank() {
     invariant outlines(hills + [joined], run) and ranks_rise(hills)
 
+    proof joined_hill_fits(hills, joined, run)
     proof joining_keeps_outline(hills, joined, run)
     joined = last.then(joined)
     _ = hills.pop()

@@ -30,6 +30,7 @@ pub fn SideBySide.of(tasks: [Task]) -> SideBySide fails TooLarge {
   claim if total_span(tasks) > Int.max_value() { fails :amount } else { succeeds }
   spec whole = Work.side_by_side(tasks)
   claim if whole.fits() { succeeds and result.profile.work == whole } else { fails :amount }
+  claim never panics
   claim if succeeds { is_interleaving(tasks, result.turns) }
   claim if succeeds {
     runs_hills_in_order(tasks, result.turns) and takes_longest_turns(result.turns)
@@ -128,6 +129,7 @@ data Progress { hills: Size = 0, steps: Int = 0 }
 // Runs the hills in the queue's order, and returns the turns and their peak.
 fn take_turns(tasks: [Task], queue: [Entry]) -> (List<Turn>, Int) {
   proved require has_every_hill(queue, tasks), is_by_rank(queue, tasks), has_ties_by_task(queue)
+  proved require total_extent(tasks).fits()
   claim is_interleaving(tasks, result.0) and result.1 == peak_of(replay(tasks, result.0))
   claim is_unavoidable(tasks, result.1)
   claim runs_hills_in_order(tasks, result.0) and takes_longest_turns(result.0)
@@ -149,13 +151,15 @@ fn take_turns(tasks: [Task], queue: [Entry]) -> (List<Turn>, Int) {
     task = tasks[entry.task]
     done = progress[entry.task]
     hill = task.hills[done.hills]
-    turn = Turn { task: entry.task, from: done.steps, to: done.steps + hill.step_count }
     proof hill_in_outline(task.hills, task.changes, done.hills)
+    turn = Turn { task: entry.task, from: done.steps, to: done.steps + hill.step_count }
     proof peak_of_joined(replay(tasks, turns), task.changes[turn.from..turn.to])
     spec before = turns
     push_turn(edit turns, turn, proof_only(tasks))
     proof next_hill_is_unavoidable(tasks, queue, at, before, turns)
     proof queue_lets_none_overtake(tasks, queue, at, turns)
+    proof peaks_add_up(tasks, turns)
+    proof valleys_add_up(tasks, turns)
     progress[entry.task] = Progress { hills: done.hills + 1, steps: turn.to }
     peak = max(peak, level + hill.peak)
     level += hill.net

@@ -42,6 +42,14 @@ pub proof fn span_of_joined(first: [Int], second: [Int]) {
   valley_of_joined(first, second)
 }
 
+pub proof fn span_of_stretch(run: [Int], from: Int, to: Int) {
+  require 0 <= from <= to <= run.size
+  claim span_of(run[from..to]) <= span_of(run)
+
+  span_of_joined(run[..from], run[from..to])
+  span_of_joined(run[..to], run[to..])
+}
+
 pub spec fn repeated(run: [Int], count: Int) -> [Int] {
   claim result.sum() == max(count, 0) * run.sum() and result.size == max(count, 0) * run.size
 

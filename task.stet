@@ -4,8 +4,8 @@ import ./bounds { Bounds, Count, TooLarge }
 import ./hill { Hill, hill_in_outline, outline_prefix, outlines, push_hill, ranks_rise, steps_in }
 import ./profile { Profile }
 import ./run {
-  peak_of, peak_of_joined, repeated, repeats_joined, span_of, span_of_joined, valley_of,
-  valley_of_joined,
+  peak_of, peak_of_joined, repeated, repeats_joined, span_of, span_of_joined, span_of_stretch,
+  valley_of, valley_of_joined,
 }
 import ./work { Work, extent_of_steps, need_of_steps }
 
@@ -25,10 +25,12 @@ pub type Task {
 pub fn Task.of(changes: [Int]) -> Task fails TooLarge {
   claim if succeeds { result.changes == changes }
   claim if span_of(changes) > Int.max_value() { fails :amount } else { succeeds }
+  claim never panics
 
   bounds = Bounds.of(changes)
   var hills = List<Hill>()
   for at, change in changes {
+    proof span_of_stretch(changes, 0, at + 1)
     push_hill(edit hills, Hill.of_step(change), proof_only(changes[..at]), proof_only([change]))
   }
 
@@ -41,6 +43,7 @@ pub fn Task.then(take self, next: Task) -> Task fails TooLarge {
   claim if succeeds { result.changes == all }
   claim fails == (is_too_large(all, :amount) or is_too_large(all, :step_count))
   claim if fails reason { is_too_large(all, reason) }
+  claim never panics
 
   spec earlier = @changes
   proof peak_of_joined(earlier, next.changes)
@@ -52,6 +55,9 @@ pub fn Task.then(take self, next: Task) -> Task fails TooLarge {
   for at, hill in next.hills {
     proof hill_in_outline(next.hills, next.changes, at)
     spec start = steps_in(next.hills, at)
+    proof span_of_stretch(all, 0, earlier.size + start + hill.step_count)
+    prove all[0..earlier.size + start + hill.step_count]
+      == earlier + next.changes[..start] + next.changes[start..start + hill.step_count]
     push_hill(
       edit hills,
       hill,
@@ -69,7 +75,9 @@ pub fn Task.repeated(self, count: Count) -> Task fails TooLarge {
   claim if succeeds { result.changes == all }
   claim fails == (is_too_large(all, :amount) or is_too_large(all, :step_count))
   claim if fails reason { is_too_large(all, reason) }
+  claim never panics except ["deep recursion"]
   claim terminates
+  decreases count.bit_width()
 
   if count == 0 { return Task.of([]) }
 
@@ -80,7 +88,6 @@ pub fn Task.repeated(self, count: Count) -> Task fails TooLarge {
     span_of_joined(repeated(@changes, count / 2 * 2), @changes)
   }
 
-  // allow(deep-input): each call halves the count
   half = @repeated(count / 2)
   even = half.then(half)
   if count % 2 == 0 { even } else { even.then(self) }

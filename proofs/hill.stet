@@ -1,8 +1,27 @@
 part of hill
 
+// Whether the joined hill's numbers fit in Ints.
+spec fn Hill.can_join(self, next: Hill) -> Bool {
+  @step_count + next.step_count <= Int.max_value()
+    and @net + next.peak <= Int.max_value()
+    and @net + next.net >= Int.min_value()
+}
+
+proof fn joined_hill_fits(hills: [Hill], next: Hill, run: [Int]) {
+  require hills.size > 0, outlines(hills + [next], run)
+  require span_of(run) <= Int.max_value(), run.size <= Int.max_value()
+  claim hills[hills.size - 1].can_join(next)
+
+  middle = run.size - next.step_count
+  start = middle - hills[hills.size - 1].step_count
+  prove run[start..run.size] == run[..middle][start..] + run[middle..]
+  peak_of_joined(run[..middle][start..], run[middle..])
+  span_of_stretch(run, start, run.size)
+}
+
 proof fn joining_keeps_outline(hills: [Hill], next: Hill, run: [Int]) {
   require hills.size > 0, outlines(hills + [next], run)
-  require next.rank() <= hills[hills.size - 1].rank()
+  require next.rank() <= hills[hills.size - 1].rank(), hills[hills.size - 1].can_join(next)
   claim if hills[hills.size - 1].then(next) returns both {
     outlines(hills[..hills.size - 1] + [both], run)
   }
