@@ -5,6 +5,7 @@
 // when the best peak is asked for. The limit changes how long that takes, and never the answer.
 
 import ./bounds { Count }
+import ./extent { Extent }
 import ./frontier { Frontier, Outcome, Spare }
 
 part proofs/choices
@@ -17,9 +18,15 @@ internal type Choices =
 
 const default_limit = 4096
 
-internal fn Choices.of(outcome: Outcome) -> Choices { :listed(Frozen.of(Frontier.of(outcome))) }
+internal fn Choices.of(outcome: Outcome) -> Choices {
+  proved require outcome.is_possible()
+
+  :listed(Frozen.of(Frontier.of(outcome)))
+}
 
 internal fn Choices.then(self, next: Choices, limit: Size = default_limit) -> Choices {
+  proved require @extent().then(next.extent()).fits()
+  claim result.extent().is_within(@extent().then(next.extent()))
   claim every spare: Spare { result.need(spare.amount) == @need(next.need(spare.amount)) }
 
   if self is :listed(a) and next is :listed(b) and a.size() + b.size() <= limit {
@@ -30,6 +37,7 @@ internal fn Choices.then(self, next: Choices, limit: Size = default_limit) -> Ch
 }
 
 internal fn Choices.or(self, other: Choices, limit: Size = default_limit) -> Choices {
+  claim result.extent().is_within(@extent().or(other.extent()))
   claim every spare: Spare {
     result.need(spare.amount) == min(@need(spare.amount), other.need(spare.amount))
   }
@@ -42,7 +50,8 @@ internal fn Choices.or(self, other: Choices, limit: Size = default_limit) -> Cho
 }
 
 internal fn Choices.repeated(self, count: Count, limit: Size = default_limit) -> Choices {
-  proved require count > 0
+  proved require count > 0, @extent().repeated(count).fits()
+  claim result.extent().is_within(@extent().repeated(count))
   claim every spare: Spare {
     result.need(spare.amount) == @need_of_rounds(count, spare.amount)
   }
@@ -161,3 +170,13 @@ internal spec fn Choices.need_of_rounds(self, count: Int, spare: Int) -> Int {
 }
 
 spec fn Choices.adds(self, added: Int, spare: Int) -> Bool { @need(spare) == spare + added }
+
+// The extremes of the outcomes that were kept.
+internal spec fn Choices.extent(self) -> Extent {
+  match self {
+    :listed(frontier) => frontier.extent()
+    :sequence(first, second) => first.extent().then(second.extent())
+    :either(one, other) => one.extent().or(other.extent())
+    :repetition(body, rounds) => body.extent().repeated(rounds)
+  }
+}

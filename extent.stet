@@ -42,7 +42,19 @@ internal spec fn Extent.repeated(self, count: Int) -> Extent {
 
 internal spec fn Extent.fits(self) -> Bool { @highest - @lowest <= Int.max_value() }
 
-internal proof fn one_more_round(round: Extent, count: Int) {
-  require count > 0
-  claim round.repeated(count) == round.then(round.repeated(count - 1))
+internal spec fn Extent.is_within(self, outer: Extent) -> Bool {
+  outer.lowest <= @lowest
+    and @highest <= outer.highest
+    and outer.min_net <= @min_net
+    and @max_net <= outer.max_net
+}
+
+internal proof fn repeats_stay_within(inner: Extent, outer: Extent, count: Int) {
+  require inner.is_within(outer)
+  claim inner.repeated(count).is_within(outer.repeated(count))
+}
+
+internal proof fn repeats_split(round: Extent, earlier: Int, later: Int) {
+  require earlier >= 0, later >= 0
+  claim round.repeated(earlier + later) == round.repeated(earlier).then(round.repeated(later))
 }

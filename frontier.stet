@@ -1,6 +1,9 @@
 // The ways of running some work that could be part of a best run. There can be several, since an
 // alternative with a higher peak may leave less in use for what comes next.
 
+import ./bounds { Count }
+import ./extent { Extent, repeats_split }
+
 part proofs/frontier
 
 // One way of running some work.
@@ -9,8 +12,13 @@ internal data Outcome { peak: Int, net: Int }
 // Outcomes of which none beats another on both counts. Their nets rise as their peaks fall.
 internal type Frontier { outcomes: List<Outcome> }
   claim @outcomes.size > 0 and is_in_order(@outcomes)
+  claim every outcome in @outcomes { outcome.is_possible() }
 
-internal fn Frontier.of(outcome: Outcome) -> Frontier { Frontier { outcomes: [outcome] } }
+internal fn Frontier.of(outcome: Outcome) -> Frontier {
+  proved require outcome.is_possible()
+
+  Frontier { outcomes: [outcome] }
+}
 
 internal fn Frontier.size(self) -> Size { @outcomes.size }
 
@@ -28,6 +36,9 @@ internal fn Frontier.capacity_for(self, spare: Int) -> Int {
 // Starts from the pair with the lowest net. The only way to lower a pair's peak is to move on in
 // the part that sets it, so one pass over both lists finds every pair that matters.
 internal fn Frontier.then(self, next: Frontier) -> Frontier {
+  spec whole = @extent().then(next.extent())
+  proved require whole.fits()
+  claim result.extent().is_within(whole)
   claim every spare: Spare { result.need(spare.amount) == @need(next.need(spare.amount)) }
 
   var outcomes = List<Outcome>(), i: Size = 0, j: Size = 0
@@ -35,6 +46,8 @@ internal fn Frontier.then(self, next: Frontier) -> Frontier {
     invariant if i < @outcomes.size and j < next.outcomes.size {
       every kept in outcomes { kept.net < @outcomes[i].net + next.outcomes[j].net }
     }
+
+    invariant every kept in outcomes { kept.is_possible() and kept.lies_in(whole) }
 
     // Each pair that's been passed over is no better than one that was kept.
     invariant matches_pairs_before(outcomes, @outcomes, next.outcomes, i, j)
@@ -57,6 +70,7 @@ internal fn Frontier.then(self, next: Frontier) -> Frontier {
 }
 
 internal fn Frontier.or(self, other: Frontier) -> Frontier {
+  claim result.extent().is_within(@extent().or(other.extent()))
   claim every spare: Spare {
     result.need(spare.amount) == min(@need(spare.amount), other.need(spare.amount))
   }
@@ -68,8 +82,9 @@ internal fn Frontier.or(self, other: Frontier) -> Frontier {
 }
 
 // Returns none if the frontier might have more than `limit` outcomes.
-internal fn Frontier.repeated(self, count: Int, limit: Size) -> Frontier? {
-  proved require count > 0
+internal fn Frontier.repeated(self, count: Count, limit: Size) -> Frontier? {
+  proved require count > 0, @extent().repeated(count).fits()
+  claim if result is some(all) { all.extent().is_within(@extent().repeated(count)) }
   claim if result is some(all) {
     every spare: Spare {
       all.need(spare.amount) == @need_of_rounds(count, spare.amount)
@@ -77,10 +92,12 @@ internal fn Frontier.repeated(self, count: Int, limit: Size) -> Frontier? {
   }
 
   claim terminates
+  decreases count.bit_width()
 
-  if count == 1 { return copy self }
+  if count <= 1 { return copy self }
 
-  // allow(deep-input): each call halves the count
+  proof repeats_split(@extent(), count / 2, count / 2)
+  proof repeats_split(@extent(), count % 2, count / 2 * 2)
   half = try @repeated(count / 2, limit)
   if 2 * half.size() + @size() > limit { return none }
   even = half.then(half)
@@ -96,7 +113,7 @@ internal fn Frontier.repeated(self, count: Int, limit: Size) -> Frontier? {
 }
 
 fn unbeaten(candidates: [Outcome]) -> Frontier {
-  proved require candidates.size > 0
+  proved require candidates.size > 0, every candidate in candidates { candidate.is_possible() }
   proved require every j in 0..candidates.size {
     every i in 0..j {
       candidates[i].net < candidates[j].net
@@ -104,6 +121,7 @@ fn unbeaten(candidates: [Outcome]) -> Frontier {
     }
   }
 
+  claim every kept in result.outcomes { candidates.has(kept) }
   claim every spare: Spare {
     result.need(spare.amount) == least_need(candidates, spare.amount)
   }
@@ -130,6 +148,18 @@ fn push_unless_beaten(edit outcomes: List<Outcome>, candidate: Outcome) {
 
 // A capacity to leave free, which needn't fit in an Int.
 internal spec data Spare { amount: Int }
+
+// The start and the end both count toward a peak.
+internal spec fn Outcome.is_possible(self) -> Bool { @peak >= max(@net, 0) }
+
+// The extremes of these outcomes alone. Those of the work itself may be further apart.
+internal spec fn Frontier.extent(self) -> Extent {
+  claim every outcome in @outcomes { outcome.lies_in(result) }
+
+  first = @outcomes[0]
+  last = @outcomes[@outcomes.size - 1]
+  Extent { lowest: min(first.net, 0), highest: first.peak, min_net: first.net, max_net: last.net }
+}
 
 // The capacity that's needed to run this way and still have `spare` free at the end.
 spec fn Outcome.need(self, spare: Int) -> Int { max(@peak, @net + spare) }

@@ -2,7 +2,7 @@
 
 import ./bounds { Bounds, Count, TooLarge }
 import ./choices { Choices }
-import ./extent { Extent }
+import ./extent { Extent, repeats_stay_within }
 import ./frontier { Outcome, Spare }
 import ./run { peak_of }
 import ./work {
@@ -21,12 +21,14 @@ pub type Profile {
 }
   claim @work.has_extent(@bounds.extent())
   claim every spare: Spare { @work.needs(spare.amount, @choices.need(spare.amount)) }
+  claim @choices.extent().is_within(@bounds.extent())
 
 // Summarizes a series of steps. A positive change takes that amount, and a negative one releases
 // it.
 pub fn Profile.of(changes: [Int]) -> Profile fails TooLarge {
   spec whole = Work.steps(changes)
   claim if whole.fits() { succeeds and result.work == whole } else { fails :amount }
+  claim never panics
   claim if succeeds {
     result.covers(changes)
       and result.best_peak() == peak_of(changes)
@@ -61,6 +63,7 @@ internal fn Profile.with_fixed_net(
 pub fn Profile.then(self, next: Profile) -> Profile fails TooLarge {
   spec whole = Work.sequence(@work, next.work)
   claim if whole.fits() { succeeds and result.work == whole } else { fails :amount }
+  claim never panics
   claim if succeeds {
     result.worst_peak() == max(@worst_peak(), @max_net() + next.worst_peak())
   }
@@ -83,6 +86,7 @@ pub fn Profile.then(self, next: Profile) -> Profile fails TooLarge {
 pub fn Profile.or(self, other: Profile) -> Profile fails TooLarge {
   spec whole = Work.choice(@work, other.work)
   claim if whole.fits() { succeeds and result.work == whole } else { fails :amount }
+  claim never panics
   claim if succeeds {
     result.worst_peak() == max(@worst_peak(), other.worst_peak())
   }
@@ -107,6 +111,7 @@ pub fn Profile.or(self, other: Profile) -> Profile fails TooLarge {
 pub fn Profile.repeated(self, count: Count) -> Profile fails TooLarge {
   spec whole = @work.repeated(count)
   claim if whole.fits() { succeeds and result.work == whole } else { fails :amount }
+  claim never panics except ["deep recursion"]
   claim if succeeds { result.min_net() == count * @min_net() }
   claim if succeeds { result.max_net() == count * @max_net() }
   claim if succeeds and count > 0 {
@@ -117,6 +122,7 @@ pub fn Profile.repeated(self, count: Count) -> Profile fails TooLarge {
 
   if count == 0 { return Profile.of([]) }
   proof repetition_is_exact(self, count)
+  proof repeats_stay_within(@choices.extent(), @bounds.extent(), count)
   Profile {
     bounds: @bounds.repeated(count),
     choices: @choices.repeated(count),

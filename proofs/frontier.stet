@@ -2,6 +2,10 @@ part of frontier
 
 spec fn Outcome.is_within(self, peak: Int, net: Int) -> Bool { @peak <= peak and @net <= net }
 
+spec fn Outcome.lies_in(self, extent: Extent) -> Bool {
+  @peak <= extent.highest and extent.min_net <= @net <= extent.max_net
+}
+
 // Whether one of the outcomes is at least as good on both counts.
 spec fn matches(outcomes: [Outcome], peak: Int, net: Int) -> Bool {
   any outcome in outcomes { outcome.is_within(peak, net) }

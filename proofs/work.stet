@@ -143,7 +143,7 @@ internal proof fn extent_of_repetition(body: Work, round: Extent, count: Int) {
   } else {
     extent_of_repetition(body, round, count - 1)
     extent_of_sequence(body, body.repeated(count - 1), round, round.repeated(count - 1))
-    one_more_round(round, count)
+    repeats_split(round, 1, count - 1)
   }
 }
 
