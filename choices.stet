@@ -5,18 +5,27 @@
 // when the best peak is asked for. The limit changes how long that takes, and never the answer.
 
 import ./bounds { Count }
-import ./extent { Extent }
+import ./extent { Extent, repeats_split }
 import ./frontier { Frontier, Outcome, Spare }
 
-part proofs/choices
+part proofs/choices, proofs/walk_fits
 
 internal type Choices =
   | listed(Frozen<Frontier>)
   | sequence(Frozen<Choices>, Frozen<Choices>)
   | either(Frozen<Choices>, Frozen<Choices>)
-  | repetition(Frozen<Choices>, Count)
+  | repetition(Frozen<Choices>, Rounds)
+
+internal type Rounds = Int where it >= 2
 
 const default_limit = 4096
+
+// A repetition is only kept if its rounds can differ in their nets, and it at least doubles that
+// spread. The spread fits in an Int, so no more than this many are nested.
+const max_nesting = 62
+
+// How many more repetitions the walk may go inside, which limits the depth of its recursion.
+internal type Levels = Int where 0 <= it <= max_nesting
 
 internal fn Choices.of(outcome: Outcome) -> Choices {
   proved require outcome.is_possible()
@@ -27,6 +36,7 @@ internal fn Choices.of(outcome: Outcome) -> Choices {
 internal fn Choices.then(self, next: Choices, limit: Size = default_limit) -> Choices {
   proved require @extent().then(next.extent()).fits()
   claim result.extent().is_within(@extent().then(next.extent()))
+  claim if limit >= 3 and @is_shallow() and next.is_shallow() { result.is_shallow() }
   claim every spare: Spare { result.need(spare.amount) == @need(next.need(spare.amount)) }
 
   if self is :listed(a) and next is :listed(b) and a.size() + b.size() <= limit {
@@ -38,6 +48,7 @@ internal fn Choices.then(self, next: Choices, limit: Size = default_limit) -> Ch
 
 internal fn Choices.or(self, other: Choices, limit: Size = default_limit) -> Choices {
   claim result.extent().is_within(@extent().or(other.extent()))
+  claim if limit >= 3 and @is_shallow() and other.is_shallow() { result.is_shallow() }
   claim every spare: Spare {
     result.need(spare.amount) == min(@need(spare.amount), other.need(spare.amount))
   }
@@ -52,11 +63,12 @@ internal fn Choices.or(self, other: Choices, limit: Size = default_limit) -> Cho
 internal fn Choices.repeated(self, count: Count, limit: Size = default_limit) -> Choices {
   proved require count > 0, @extent().repeated(count).fits()
   claim result.extent().is_within(@extent().repeated(count))
+  claim if limit >= 3 and @is_shallow() { result.is_shallow() }
   claim every spare: Spare {
     result.need(spare.amount) == @need_of_rounds(count, spare.amount)
   }
 
-  if count == 1 { return self }
+  if count <= 1 { return self }
   if self is :listed(body) and body.repeated(count, limit) is some(frontier) {
     prove every spare: Spare {
       frontier.need(spare.amount) == @need_of_rounds(count, spare.amount)
@@ -75,20 +87,26 @@ type Pending = run(Choices) | try_instead(Choices, Int) | keep_if_lower(Int)
 // The least capacity in which the work can run and still have `spare` free at the end. It goes
 // backward, since what a later part needs is what the part before it has to leave free. A long
 // chain of parts would overflow the call stack, so the walk has a stack of its own.
-internal fn Choices.capacity_for(self, spare: Int) -> Int {
+internal fn Choices.capacity_for(self, spare: Int, levels: Levels = max_nesting) -> Int {
+  proved require @nesting() <= levels, @extent().has_room_for(spare)
   claim result == @need(spare)
+  claim never panics except ["deep recursion"]
+  claim terminates
+  decreases 3 * levels
 
   if self is :listed(frontier) { return frontier.capacity_for(spare) }
   var pending: List<Pending> = [:run(self)], capacity = spare
   while pending.pop() is some(next) {
-    invariant need_after(pending, capacity) == @need(spare)
+    invariant need_after(pending, capacity) == @need(spare) and all_have_room(pending, capacity)
+    invariant every waiting in pending { waiting.nesting() <= levels }
+    decreases pending.sum(waiting => waiting.passes())
 
     match next {
       :run(:listed(frontier)) => capacity = frontier.capacity_for(capacity)
-      // allow(may-not-terminate): it recurses once for each nested repetition. Each of those at
-      // least doubles the spread of the nets, which fits in an Int, so there are fewer than 64.
-      :run(:repetition(body, count)) => capacity = body.capacity_for_rounds(count, capacity)
+      :run(:repetition(body, count)) =>
+        capacity = body.capacity_for_rounds(count, capacity, levels - 1)
       :run(:sequence(first, second)) => {
+        proof need_is_in_range(second.value, 1, capacity)
         pending.push(:run(first.value))
         pending.push(:run(second.value))
       }
@@ -110,17 +128,32 @@ internal fn Choices.capacity_for(self, spare: Int) -> Int {
 
 // What one more round adds to the need moves in only one direction, so rounds that add the same
 // amount come together, and can be skipped together.
-fn Choices.capacity_for_rounds(self, count: Count, spare: Int) -> Int {
+fn Choices.capacity_for_rounds(self, count: Count, spare: Int, levels: Levels) -> Int {
+  proved require @nesting() <= levels, @extent().repeated(count).has_room_for(spare)
   claim result == @need_of_rounds(count, spare)
+  decreases 3 * levels + 2
 
   var capacity = spare, done = 0, last_added: Int? = none
   while done < count {
+    invariant 0 <= done <= count and capacity == @need_of_rounds(done, spare)
+    invariant if last_added is some(last) { done > 0 and @adds(last, capacity - last) }
+
+    proof rounds_left_have_room(self, count, done, spare)
+    proof need_is_in_range(self, 1, capacity)
+
     // An amount that's added twice running is the net of a real run. Multiples of any other
     // amount, such as the first round's peak, could overflow.
-    added = @capacity_for(capacity) - capacity
-    rounds = if added == last_added { @rounds_that_add(added, capacity, count - done) } else { 1 }
+    added = @capacity_for(capacity, levels) - capacity
+    proof steady_amount_is_a_net(self, added, capacity)
+    rounds = if added == last_added {
+      @rounds_that_add(added, capacity, count - done, levels)
+    } else {
+      1
+    }
+
     proof steady_rounds(self, rounds, added, capacity)
     proof rounds_split(self, rounds, done, spare)
+    proof rounds_left_have_room(self, count, done + rounds, spare)
     capacity += rounds * added
     done += rounds
     last_added = added
@@ -130,9 +163,11 @@ fn Choices.capacity_for_rounds(self, count: Count, spare: Int) -> Int {
 }
 
 // Counts the rounds in a row, up to `most`, that each add the same amount as the first of them.
-fn Choices.rounds_that_add(self, added: Int, spare: Int, most: Int) -> Int {
-  proved require most >= 1, @adds(added, spare)
+fn Choices.rounds_that_add(self, added: Int, spare: Int, most: Int, levels: Levels) -> Int {
+  proved require most >= 1, @adds(added, spare), @nesting() <= levels
+  proved require can_skip(@extent(), most, added, spare)
   claim 1 <= result <= most and @adds(added, spare + (result - 1) * added)
+  decreases 3 * levels + 1
 
   // The first guess is all of them. After that it doubles from one, and then bisects.
   var known = 1, possible = most, guess = most
@@ -140,7 +175,8 @@ fn Choices.rounds_that_add(self, added: Int, spare: Int, most: Int) -> Int {
     invariant 1 <= known <= possible <= most and @adds(added, spare + (known - 1) * added)
     invariant if known < possible { known < guess <= possible }
 
-    if @capacity_for(spare + (guess - 1) * added) == spare + guess * added {
+    proof guess_has_room(@extent(), most, added, spare, guess)
+    if @capacity_for(spare + (guess - 1) * added, levels) == spare + guess * added {
       known = guess
     } else {
       possible = guess - 1

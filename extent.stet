@@ -58,3 +58,15 @@ internal proof fn repeats_split(round: Extent, earlier: Int, later: Int) {
   require earlier >= 0, later >= 0
   claim round.repeated(earlier + later) == round.repeated(earlier).then(round.repeated(later))
 }
+
+// Whether the work would fit with `spare` taken at its end. While rounds are being skipped, a guess
+// can make `spare` negative, and then it has to fit below the whole span.
+internal spec fn Extent.has_room_for(self, spare: Int) -> Bool {
+  @max_net + spare - @lowest <= Int.max_value()
+    and @highest - @lowest - min(spare, 0) <= Int.max_value()
+}
+
+// Whether work with this extent could need this capacity in order to leave `spare` free.
+internal spec fn Extent.could_need(self, spare: Int, capacity: Int) -> Bool {
+  max(0, @min_net + spare) <= capacity <= max(@highest, @max_net + spare)
+}

@@ -24,6 +24,7 @@ internal fn Frontier.size(self) -> Size { @outcomes.size }
 
 // The least capacity in which the work can run and still have `spare` free at the end.
 internal fn Frontier.capacity_for(self, spare: Int) -> Int {
+  proved require @extent().has_room_for(spare)
   claim result == @need(spare)
 
   // Before this point it's an outcome's peak that sets its need, and from here on it's the net.
@@ -91,6 +92,7 @@ internal fn Frontier.repeated(self, count: Count, limit: Size) -> Frontier? {
     }
   }
 
+  claim if @size() == 1 and limit >= 3 { result is some(all) and all.size() == 1 }
   claim terminates
   decreases count.bit_width()
 

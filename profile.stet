@@ -21,7 +21,7 @@ pub type Profile {
 }
   claim @work.has_extent(@bounds.extent())
   claim every spare: Spare { @work.needs(spare.amount, @choices.need(spare.amount)) }
-  claim @choices.extent().is_within(@bounds.extent())
+  claim @choices.extent().is_within(@bounds.extent()) and @choices.is_shallow()
 
 // Summarizes a series of steps. A positive change takes that amount, and a negative one releases
 // it.
@@ -146,6 +146,7 @@ pub fn Profile.worst_peak(self) -> Int {
 // The lowest peak that the work can have, if every choice is made with that aim. If it has
 // thousands of tradeoffs, this walks through its parts, once for each place that they're used.
 pub fn Profile.best_peak(self) -> Int {
+  claim terminates
   claim result == @need(0)
   claim every run: Run {
     if @work.has_run(run.changes) { peak_of(run.changes) >= result }

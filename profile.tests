@@ -78,6 +78,20 @@ test "a best peak is found for amounts at the edge of what fits" {
   expect tradeoff(scratch).repeated(3 << 60).best_peak() == 1 << 62
 }
 
+test "a best peak is found inside repetitions that are nested until the amounts barely fit" {
+  scratch = 1 << 40
+  var work = tradeoff(scratch)
+  for _ in 0..12 { work = work.repeated(32) }
+  expect work.repeated(2).best_peak() == (1 << 61) + scratch / 2
+  expect work.repeated(4) fails :amount
+}
+
+test "work with one outcome can be nested in any number of repetitions" {
+  var work = Profile.of([9, -9]).or(Profile.of([4, -4]))
+  for _ in 0..1000 { work = work.repeated(most) }
+  expect work.best_peak() == 4 and work.worst_peak() == 9
+}
+
 test "a long chain of parts doesn't overflow the stack" {
   var work = tradeoff(1_000_000).repeated(1_000_000)
   step = Profile.of([1])

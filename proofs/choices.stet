@@ -10,6 +10,49 @@ spec fn Choices.depth(self) -> Int {
   }
 }
 
+// The most repetitions that are inside one another.
+spec fn Choices.nesting(self) -> Int {
+  claim result >= 0
+
+  match self {
+    :listed(_) => 0
+    :sequence(a, b) | :either(a, b) => max(a.nesting(), b.nesting())
+    :repetition(body, _) => 1 + body.nesting()
+  }
+}
+
+internal spec fn Choices.is_shallow(self) -> Bool {
+  self is :listed(_) or 1 << @nesting() <= @extent().max_net - @extent().min_net
+}
+
+// The number of passes that the walk's loop spends on this.
+spec fn Choices.passes(self) -> Int {
+  claim result >= 1
+
+  match self {
+    :listed(_) | :repetition(_, _) => 1
+    :sequence(first, second) => 1 + first.passes() + second.passes()
+    :either(one, other) => 3 + one.passes() + other.passes()
+  }
+}
+
+spec fn Pending.passes(self) -> Int {
+  claim result >= 1
+
+  match self {
+    :run(choices) => choices.passes()
+    :try_instead(other, _) => 2 + other.passes()
+    :keep_if_lower(_) => 1
+  }
+}
+
+spec fn Pending.nesting(self) -> Int {
+  match self {
+    :run(choices) | :try_instead(choices, _) => choices.nesting()
+    :keep_if_lower(_) => 0
+  }
+}
+
 // What the walk will return, from a point partway through it.
 spec fn need_after(pending: [Pending], capacity: Int) -> Int {
   next = pending.last() else return capacity
