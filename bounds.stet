@@ -32,7 +32,7 @@ internal type Bounds {
 fn checked(lowest: i128, highest: i128, min_net: i128, max_net: i128) -> Bounds fails TooLarge {
   proved require lowest <= 0 <= highest, lowest <= min_net <= max_net <= highest
 
-  if highest > lowest + Int.max_value() { fail :amount }
+  if lowest < Int.min_value() or highest > Int(lowest) + Int.max_value() { fail :amount }
   Bounds {
     lowest: Int(lowest),
     highest: Int(highest),

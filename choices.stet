@@ -16,7 +16,7 @@ internal type Choices =
   | either(Frozen<Choices>, Frozen<Choices>)
   | repetition(Frozen<Choices>, Rounds)
 
-internal type Rounds = Int where it >= 2
+internal type Rounds = Int where it >= 1
 
 const default_limit = 4096
 
@@ -163,8 +163,8 @@ fn Choices.capacity_for_rounds(self, count: Count, spare: Int, levels: Levels) -
 }
 
 // Counts the rounds in a row, up to `most`, that each add the same amount as the first of them.
-fn Choices.rounds_that_add(self, added: Int, spare: Int, most: Int, levels: Levels) -> Int {
-  proved require most >= 1, @adds(added, spare), @nesting() <= levels
+fn Choices.rounds_that_add(self, added: Int, spare: Int, most: Rounds, levels: Levels) -> Rounds {
+  proved require @adds(added, spare), @nesting() <= levels
   proved require can_skip(@extent(), most, added, spare)
   claim 1 <= result <= most and @adds(added, spare + (result - 1) * added)
   decreases 3 * levels + 1

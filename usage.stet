@@ -2,6 +2,10 @@
 
 pub module
 
+// Every call gives an answer or a refusal. Without `must not panic`, nothing limits the recursions.
+must not panic
+must terminate
+
 import ./bounds
 import ./hill
 import ./interleaving
