@@ -82,6 +82,12 @@ test "tasks are refused if their worst peak doesn't fit, even though their best 
   expect SideBySide.of([huge, Task.of([1, -1])]) fails :amount
 }
 
+test "tasks are refused if their valleys together are too deep" {
+  deep = Task.of([1 - Int.max_value(), Int.max_value() - 1])
+  expect SideBySide.of([deep, Task.of([-1, 1])]).profile.worst_peak() == 0
+  expect SideBySide.of([deep, Task.of([-2, 2])]) fails :amount
+}
+
 test "the peaks are the extremes over every interleaving" (seed: u64) {
   var rng = random.new(seed), scripts = List<List<Int>>()
   reach = 1 + rng.below(20)

@@ -68,6 +68,8 @@ pub fn Profile.then(self, next: Profile) -> Profile fails TooLarge {
     result.worst_peak() == max(@worst_peak(), @max_net() + next.worst_peak())
   }
 
+  claim succeeds == @extent().then(next.extent()).fits()
+  claim if succeeds { result.extent() == @extent().then(next.extent()) }
   claim if succeeds { result.min_net() == @min_net() + next.min_net() }
   claim if succeeds { result.max_net() == @max_net() + next.max_net() }
   claim if succeeds {
@@ -112,6 +114,9 @@ pub fn Profile.repeated(self, count: Count) -> Profile fails TooLarge {
   spec whole = @work.repeated(count)
   claim if whole.fits() { succeeds and result.work == whole } else { fails :amount }
   claim never panics except ["deep recursion"]
+  claim succeeds == @extent().repeated(count).fits()
+  claim if succeeds { result.extent() == @extent().repeated(count) }
+  claim if succeeds and count == 0 { result.need(0) == 0 }
   claim if succeeds { result.min_net() == count * @min_net() }
   claim if succeeds { result.max_net() == count * @max_net() }
   claim if succeeds and count > 0 {
@@ -191,6 +196,8 @@ pub fn Profile.is_safe(self, capacity: Int) -> Bool {
 
   @worst_peak() <= capacity
 }
+
+internal spec fn Profile.extent(self) -> Extent { @bounds.extent() }
 
 // The least capacity in which the work can run and still have `spare` free at the end.
 pub spec fn Profile.need(self, spare: Int) -> Int { @choices.need(spare) }

@@ -22,6 +22,11 @@ test "the highest and lowest use can be as far apart as an Int allows, and no fu
   expect Profile.of([most]).then(Profile.of([1, -1])) fails :amount
 }
 
+test "alternatives are refused if one's highest use is too far from the other's lowest" {
+  expect Profile.of([most - 1]).or(Profile.of([-1])).worst_peak() == most - 1
+  expect Profile.of([most]).or(Profile.of([-1])) fails :amount
+}
+
 test "work with alternatives is safe only if each of them fits" {
   work = Profile.of([9, -9]).or(Profile.of([4])).then(Profile.of([7]))
   expect work.worst_peak() == 11

@@ -1,9 +1,19 @@
 // Laws that relate several calls. This file is only here for its proofs.
 
 import ./bounds { Count }
+import ./extent { repeats_split }
 import ./frontier { Spare }
-import ./profile { Profile }
-import ./run { peak_is_highest_level, peak_of, peak_of_joined }
+import ./profile { Profile, run_is_covered }
+import ./run { peak_is_highest_level, peak_of, peak_of_joined, span_of_joined }
+import ./task { Task }
+import ./work { Run }
+
+pub proof fn profile_covers_its_runs(profile: Profile, changes: [Int]) {
+  require profile.work.has_run(changes)
+  claim profile.covers(changes)
+
+  run_is_covered(profile, Run { changes })
+}
 
 pub proof fn safe_work_never_runs_out(work: Profile, capacity: Int, changes: [Int]) {
   require work.covers(changes), work.is_safe(capacity)
@@ -59,6 +69,9 @@ pub proof fn repeating_is_sequencing(body: Profile, count: Count) {
   claim if body.repeated(count) returns all and body.repeated(count - 1) returns earlier {
     earlier.then(body).worst_peak() == all.worst_peak()
   }
+
+  // This spares a long search.
+  repeats_split(body.extent(), count - 1, 1)
 }
 
 // Either both groupings are refused, or they report the same.
@@ -67,8 +80,37 @@ pub fn sequencing_is_associative(a: Profile, b: Profile, c: Profile) -> Bool {
 
   left = (some(a.then(b).then(c))) catch _ { none }
   right = (some(a.then(b.then(c)))) catch _ { none }
+  report_the_same(left, right)
+}
+
+// Either one more round is refused both ways, or repeating reports what writing it out does.
+pub fn repeating_is_writing_out(body: Profile, count: Count) -> Bool {
+  claim result
+
+  if count == 0 { return true }
+  proof repeats_split(body.extent(), 1, count - 1)
+  left = (some(body.repeated(count))) catch _ { none }
+  right = (some(body.then(body.repeated(count - 1)))) catch _ { none }
+  report_the_same(left, right)
+}
+
+fn report_the_same(left: Profile?, right: Profile?) -> Bool {
   left?.worst_peak() == right?.worst_peak()
     and left?.best_peak() == right?.best_peak()
     and left?.min_net() == right?.min_net()
     and left?.max_net() == right?.max_net()
+}
+
+// Either both groupings are refused, or they have the same totals.
+pub fn joining_tasks_is_associative(a: Task, b: Task, c: Task) -> Bool {
+  claim result
+
+  prove a.changes + b.changes + c.changes == a.changes + (b.changes + c.changes)
+  proof span_of_joined(a.changes + b.changes, c.changes)
+  proof span_of_joined(a.changes, b.changes + c.changes)
+  left = (some(a.then(b).then(c))) catch _ { none }
+  right = (some(a.then(b.then(c)))) catch _ { none }
+  left?.peak() == right?.peak()
+    and left?.net() == right?.net()
+    and left?.step_count == right?.step_count
 }

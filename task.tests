@@ -53,6 +53,20 @@ test "a task is refused if its amounts or its steps can't be counted" {
   expect Task.of([1, -1]).repeated(Int.max_value()) fails :step_count
 }
 
+test "joined tasks can have as many steps and as wide a span as an Int allows, and no more" {
+  most = Int.max_value()
+  idle = Task.of([0])
+  expect idle.repeated(most - 1).then(idle).step_count == most
+  expect idle.repeated(most).then(idle) fails :step_count
+  expect Task.of([-1, 1]).then(Task.of([most - 1])).peak() == most - 1
+  expect Task.of([-1, 1]).then(Task.of([most])) fails :amount
+}
+
+test "a refusal says what was too large" {
+  expect "{TooLarge.amount}" == "the highest and lowest use are more than 9223372036854775807 apart"
+  expect "{TooLarge.step_count}" == "a task has more than 9223372036854775807 steps"
+}
+
 test "a task's profile combines with others" {
   work = Task.of([5, -2]).profile().then(Profile.of([1]).or(Profile.of([4])))
   expect work.best_peak() == 5 and work.worst_peak() == 7

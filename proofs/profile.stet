@@ -1,5 +1,10 @@
 part of profile
 
+internal proof fn run_is_covered(profile: Profile, run: Run) {
+  require profile.work.has_run(run.changes)
+  claim profile.covers(run.changes)
+}
+
 proof fn need_is_exact(part: Profile, spare: Spare) {
   claim part.work.needs(spare.amount, part.need(spare.amount))
 }
