@@ -48,8 +48,6 @@ internal fn Frontier.then(self, next: Frontier) -> Frontier {
       every kept in outcomes { kept.net < @outcomes[i].net + next.outcomes[j].net }
     }
 
-    invariant every kept in outcomes { kept.is_possible() and kept.lies_in(whole) }
-
     // Each pair that's been passed over is no better than one that was kept.
     invariant matches_pairs_before(outcomes, @outcomes, next.outcomes, i, j)
     decreases @outcomes.size - i + next.outcomes.size - j

@@ -2,18 +2,16 @@
 
 import ./bounds { Bounds, TooLarge }
 import ./extent { Extent }
-import ./hill {
-  Hill, hill_in_outline, is_on_a_slope, outline_prefix, outlines, ranks_rise, steps_in,
-}
+import ./hill { Hill, hill_in_outline, outline_prefix, outlines, ranks_rise, steps_in }
 import ./interleaving {
-  Schedule, Turn, extremes_are_reached, valleys_add_up, in_use, is_interleaving, keeps_order,
-  level_at, levels_add_up, nets_add_up, peaks_add_up, push_turn, replay, goes_no_later,
-  none_is_overtaken, runs_hills_in_order, takes_longest_turns, steps_done,
+  Schedule, Turn, extremes_are_reached, in_use, is_interleaving, keeps_order, level_at,
+  levels_add_up, nets_add_up, none_is_overtaken, peaks_add_up, push_turn, replay,
+  runs_hills_in_order, steps_done, takes_longest_turns, valleys_add_up,
 }
 import ./profile { Profile }
 import ./run { peak_of, peak_of_joined, span_of, valley_of }
 import ./task { Task }
-import ./work { Run, Work, extent_says_what_fits, run_is_reached, stays_in }
+import ./work { Work, stays_in }
 
 part proofs/lowest_peak, proofs/parallel, proofs/ties
 
@@ -67,7 +65,6 @@ pub fn SideBySide.of(tasks: [Task]) -> SideBySide fails TooLarge {
   }
 
   proof extent_of_tasks(tasks)
-  proof extent_says_what_fits(whole, total_extent(tasks))
   bounds = bounds_together(tasks)
   (turns, best_peak) = take_turns(tasks, hills_by_rank(tasks))
   prove every order: Schedule {
@@ -76,11 +73,9 @@ pub fn SideBySide.of(tasks: [Task]) -> SideBySide fails TooLarge {
         and replay(tasks, order.turns).sum() == net
     }
   } by {
-    peaks_add_up(tasks, order.turns)
     nets_add_up(tasks, order.turns)
   }
 
-  proof extremes_are_reached(tasks)
   proof need_of_tasks(tasks, Schedule { turns })
   SideBySide { profile: Profile.with_fixed_net(bounds, best_peak, proof_only(whole)), turns }
 }

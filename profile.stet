@@ -6,8 +6,7 @@ import ./extent { Extent, repeats_stay_within }
 import ./frontier { Outcome, Spare }
 import ./run { peak_of }
 import ./work {
-  Run, Work, extent_of_choice, extent_of_repetition, extent_of_sequence, extent_of_steps,
-  extent_says_what_fits, need_of_choice, need_of_sequence, need_of_steps, spare_counts_from_zero,
+  Run, Work, extent_of_repetition, extent_of_sequence, need_of_sequence, need_of_steps,
 }
 
 part proofs/profile
@@ -39,9 +38,6 @@ pub fn Profile.of(changes: [Int]) -> Profile fails TooLarge {
     result.min_net() == changes.sum() and result.max_net() == changes.sum()
   }
 
-  proof extent_of_steps(changes)
-  proof extent_says_what_fits(whole, Extent.of(changes))
-  proof need_of_steps(changes, 0)
   bounds = Bounds.of(changes)
   Profile.with_fixed_net(bounds, bounds.highest, proof_only(whole))
 }
@@ -162,7 +158,6 @@ pub fn Profile.best_peak(self) -> Int {
     @work.has_run(run.changes) and peak_of(run.changes) == result
   }
 
-  proof need_is_exact(self, Spare { amount: 0 })
   @choices.capacity_for(0)
 }
 

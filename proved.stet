@@ -3,16 +3,13 @@
 import ./bounds { Count }
 import ./extent { repeats_split }
 import ./frontier { Spare }
-import ./profile { Profile, run_is_covered }
+import ./profile { Profile }
 import ./run { peak_is_highest_level, peak_of, peak_of_joined, span_of_joined }
 import ./task { Task }
-import ./work { Run }
 
 pub proof fn profile_covers_its_runs(profile: Profile, changes: [Int]) {
   require profile.work.has_run(changes)
   claim profile.covers(changes)
-
-  run_is_covered(profile, Run { changes })
 }
 
 pub proof fn safe_work_never_runs_out(work: Profile, capacity: Int, changes: [Int]) {
@@ -105,7 +102,6 @@ fn report_the_same(left: Profile?, right: Profile?) -> Bool {
 pub fn joining_tasks_is_associative(a: Task, b: Task, c: Task) -> Bool {
   claim result
 
-  prove a.changes + b.changes + c.changes == a.changes + (b.changes + c.changes)
   proof span_of_joined(a.changes + b.changes, c.changes)
   proof span_of_joined(a.changes, b.changes + c.changes)
   left = (some(a.then(b).then(c))) catch _ { none }

@@ -47,7 +47,6 @@ pub proof fn span_of_stretch(run: [Int], from: Int, to: Int) {
   claim span_of(run[from..to]) <= span_of(run)
 
   span_of_joined(run[..from], run[from..to])
-  span_of_joined(run[..to], run[to..])
 }
 
 pub spec fn repeated(run: [Int], count: Int) -> [Int] {

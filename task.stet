@@ -7,7 +7,7 @@ import ./run {
   peak_of, peak_of_joined, repeated, repeats_joined, span_of, span_of_joined, span_of_stretch,
   valley_of, valley_of_joined,
 }
-import ./work { Work, extent_of_steps, need_of_steps }
+import ./work { Work }
 
 // A series of steps, of which only the important peaks and valleys are kept.
 pub type Task {
@@ -56,8 +56,6 @@ pub fn Task.then(take self, next: Task) -> Task fails TooLarge {
     proof hill_in_outline(next.hills, next.changes, at)
     spec start = steps_in(next.hills, at)
     proof span_of_stretch(all, 0, earlier.size + start + hill.step_count)
-    prove all[0..earlier.size + start + hill.step_count]
-      == earlier + next.changes[..start] + next.changes[start..start + hill.step_count]
     push_hill(
       edit hills,
       hill,
@@ -112,8 +110,6 @@ pub fn Task.profile(self) -> Profile {
   claim result.covers(@changes) and result.best_peak() == @peak() and result.worst_peak() == @peak()
   claim result.work == Work.steps(@changes)
 
-  proof extent_of_steps(@changes)
-  proof need_of_steps(@changes, 0)
   Profile.with_fixed_net(@bounds, @peak(), proof_only(Work.steps(@changes)))
 }
 

@@ -1,6 +1,6 @@
 // What a profile summarizes, and the ways that it can run. Nothing here is compiled.
 
-import ./extent { Extent, repeats_split }
+import ./extent { Extent }
 import ./interleaving { Schedule, is_interleaving, replay }
 import ./run { peak_of, peak_of_joined, valley_of, valley_of_joined }
 import ./task { Task }

@@ -57,11 +57,8 @@ proof fn tasks_can_pause_together(tasks: [Task], pauses: [Int], levels: [Int]) {
     turns: advanced(tasks, paused, tasks.map(task => task.changes.size), tasks.size),
   }
 
-  prove is_interleaving(tasks, finished.turns)
-
   start = replay(tasks, paused)
   rest = replay(tasks, finished.turns)[start.size..]
-  prove replay(tasks, finished.turns) == start + rest
   peak_of_joined(start, rest)
   valley_of_joined(start, rest)
 }

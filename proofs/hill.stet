@@ -14,7 +14,6 @@ proof fn joined_hill_fits(hills: [Hill], next: Hill, run: [Int]) {
 
   middle = run.size - next.step_count
   start = middle - hills[hills.size - 1].step_count
-  prove run[start..run.size] == run[..middle][start..] + run[middle..]
   peak_of_joined(run[..middle][start..], run[middle..])
   span_of_stretch(run, start, run.size)
 }
@@ -41,7 +40,6 @@ proof fn joining_keeps_slopes(first: Hill, second: Hill, a: [Int], b: [Int], don
 
   peak_of_joined(a, b)
   if done <= a.size {
-    prove (a + b)[..done] == a[..done] and (a + b)[done..] == a[done..] + b
     peak_of_joined(a[done..], b)
     peak_of_joined(a[..done], a[done..])
   } else {

@@ -34,7 +34,6 @@ proof fn extent_of_tasks(tasks: [Task]) {
     valleys_add_up(tasks, order.turns)
     peaks_add_up(tasks, order.turns)
     nets_add_up(tasks, order.turns)
-    run_is_reached(whole, Run { changes: replay(tasks, order.turns) })
   }
 
   extremes_are_reached(tasks)
@@ -48,8 +47,6 @@ proof fn need_of_tasks(tasks: [Task], best: Schedule) {
   require is_unavoidable(tasks, peak_of(run))
 
   claim Work.side_by_side(tasks).needs(0, peak_of(run))
-
-  run_is_reached(:side_by_side(tasks), Run { changes: run })
 }
 
 spec fn entries_of(tasks: [Task], count: Size) -> [Entry] {

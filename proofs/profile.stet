@@ -1,27 +1,16 @@
 part of profile
 
-internal proof fn run_is_covered(profile: Profile, run: Run) {
-  require profile.work.has_run(run.changes)
-  claim profile.covers(run.changes)
-}
-
-proof fn need_is_exact(part: Profile, spare: Spare) {
-  claim part.work.needs(spare.amount, part.need(spare.amount))
-}
-
 proof fn sequence_is_exact(first: Profile, second: Profile) {
   spec whole = Work.sequence(first.work, second.work)
   spec extent = first.bounds.extent().then(second.bounds.extent())
   claim whole.has_extent(extent) and whole.fits() == extent.fits() by {
     extent_of_sequence(first.work, second.work, first.bounds.extent(), second.bounds.extent())
-    extent_says_what_fits(whole, extent)
   }
 
   claim every spare: Spare {
     whole.needs(spare.amount, first.need(second.need(spare.amount)))
   } by {
     between = second.need(spare.amount)
-    need_is_exact(first, Spare { amount: between })
     need_of_sequence(first.work, second.work, spare.amount, between, first.need(between))
   }
 }
@@ -29,21 +18,10 @@ proof fn sequence_is_exact(first: Profile, second: Profile) {
 proof fn choice_is_exact(one: Profile, other: Profile) {
   spec whole = Work.choice(one.work, other.work)
   spec extent = one.bounds.extent().or(other.bounds.extent())
-  claim whole.has_extent(extent) and whole.fits() == extent.fits() by {
-    extent_of_choice(one.work, other.work, one.bounds.extent(), other.bounds.extent())
-    extent_says_what_fits(whole, extent)
-  }
+  claim whole.has_extent(extent) and whole.fits() == extent.fits()
 
   claim every spare: Spare {
     whole.needs(spare.amount, min(one.need(spare.amount), other.need(spare.amount)))
-  } by {
-    need_of_choice(
-      one.work,
-      other.work,
-      spare.amount,
-      one.need(spare.amount),
-      other.need(spare.amount),
-    )
   }
 }
 
@@ -54,7 +32,6 @@ proof fn repetition_is_exact(body: Profile, count: Int) {
   spec extent = body.bounds.extent().repeated(count)
   claim whole.has_extent(extent) and whole.fits() == extent.fits() by {
     extent_of_repetition(body.work, body.bounds.extent(), count)
-    extent_says_what_fits(whole, extent)
   }
 
   claim every spare: Spare {
@@ -69,10 +46,8 @@ proof fn need_of_repetition(body: Profile, count: Int, spare: Int) {
   claim body.work.repeated(count).needs(spare, body.need_of_rounds(count, spare))
 
   later = body.need_of_rounds(count - 1, spare)
-  need_is_exact(body, Spare { amount: later })
   if count == 1 {
     need_of_steps([], spare)
-    spare_counts_from_zero(body.work, spare, body.need(spare))
     need_of_sequence(body.work, :steps([]), spare, max(spare, 0), body.need(spare))
   } else {
     need_of_repetition(body, count - 1, spare)

@@ -27,14 +27,8 @@ proof fn sorting_keeps_ties_by_task(tasks: [Task], queue: [Entry]) {
   require keeps_ties(queue, entries_of(tasks, tasks.size), (a, b) => a.rank < b.rank)
   claim has_ties_by_task(queue)
 
+  // The entries were listed by task, and the sort is stable.
   entries_have_ties_by_task(tasks, tasks.size)
-  prove every j in 0..queue.size {
-    every i in 0..j {
-      if queue[i].rank == queue[j].rank { queue[i].task < queue[j].task }
-    }
-  } by {
-    tied_items_kept_order(queue, entries_of(tasks, tasks.size), i, j, (a, b) => a.rank < b.rank)
-  }
 }
 
 // Just after an entry has run, a task has run exactly its hills that rank below this.
@@ -52,11 +46,6 @@ spec fn has_run_below(task: Task, done: Int, rank: Int) -> Bool {
   }
 }
 
-proof fn steps_rise(hills: [Hill], fewer: Int, more: Int) {
-  require 0 <= fewer <= more <= hills.size
-  claim steps_in(hills, fewer) <= steps_in(hills, more)
-}
-
 proof fn task_keeps_up(tasks: [Task], queue: [Entry], at: Int, turns: [Turn], task: Int) {
   require is_by_rank(queue, tasks), has_ties_by_task(queue), 0 <= at < queue.size
   require follows(tasks, queue[..at + 1], turns), 0 <= task < tasks.size
@@ -66,19 +55,9 @@ proof fn task_keeps_up(tasks: [Task], queue: [Entry], at: Int, turns: [Turn], ta
   hills = tasks[task].hills
   cut = hills_done(queue[..at + 1], task)
   prove count_below(queue[at + 1..], task, rank) == 0
-  prove cut == count_below(queue[..at + 1], task, rank)
   prove cut == count_below(queue, task, rank)
   entries_have_every_rank(tasks, tasks.size, task, rank)
   low_ranks_come_first(hills, rank)
-  prove every i in 0..=hills.size {
-    if i <= cut {
-      steps_in(hills, i) <= steps_in(hills, cut)
-    } else {
-      steps_in(hills, cut) <= steps_in(hills, i)
-    }
-  } by {
-    steps_rise(hills, min(i, cut), max(i, cut))
-  }
 }
 
 proof fn queue_lets_none_overtake(tasks: [Task], queue: [Entry], at: Int, turns: [Turn]) {

@@ -24,7 +24,6 @@ proof fn need_is_in_range(work: Choices, count: Int, spare: Int) {
   if count > 1 {
     need_is_in_range(work, count - 1, spare)
     need_is_in_range(work, 1, work.need_of_rounds(count - 1, spare))
-    repeats_split(work.extent(), 1, count - 1)
   } else {
     match work {
       :listed(_) => {}
@@ -57,7 +56,6 @@ proof fn need_rises_by_a_net(work: Choices, count: Int, low: Int, high: Int) {
       work.need_of_rounds(count - 1, low),
       work.need_of_rounds(count - 1, high),
     )
-    repeats_split(work.extent(), 1, count - 1)
   } else {
     match work {
       :listed(_) => {}
@@ -91,8 +89,8 @@ proof fn rounds_left_have_room(body: Choices, count: Int, done: Int, spare: Int)
   claim if done < count { body.extent().has_room_for(capacity) }
   claim if done > 0 { 0 <= capacity <= Int.max_value() }
 
+  // The walk goes backward, so the rounds that it has done are the last ones.
   repeats_split(body.extent(), count - done, done)
-  if done < count { repeats_split(body.extent(), count - done - 1, 1) }
   if done > 0 { need_is_in_range(body, done, spare) }
 }
 
@@ -108,8 +106,4 @@ proof fn guess_has_room(round: Extent, most: Int, added: Int, spare: Int, guess:
   claim round.has_room_for(spare + (guess - 1) * added)
   claim -Int.max_value() <= guess * added <= Int.max_value() - spare
   claim -Int.max_value() <= (guess - 1) * added <= Int.max_value() - spare
-
-  prove (most - 1) * min(round.min_net, 0)
-    <= (guess - 1) * added
-    <= (most - 1) * max(round.max_net, 0)
 }

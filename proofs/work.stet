@@ -30,11 +30,6 @@ internal spec fn Work.has_extent(self, extent: Extent) -> Bool {
     }
 }
 
-internal proof fn extent_says_what_fits(work: Work, extent: Extent) {
-  require work.has_extent(extent)
-  claim work.fits() == extent.fits()
-}
-
 // Whether some run has just this valley, peak and net.
 internal spec fn Work.reaches(self, valley: Int, peak: Int, net: Int) -> Bool {
   any run: Run {
@@ -45,15 +40,8 @@ internal spec fn Work.reaches(self, valley: Int, peak: Int, net: Int) -> Bool {
   }
 }
 
-internal proof fn run_is_reached(work: Work, run: Run) {
-  require work.has_run(run.changes)
-  claim work.reaches(valley_of(run.changes), peak_of(run.changes), run.changes.sum())
-}
-
 internal proof fn extent_of_steps(changes: [Int]) {
   claim Work.steps(changes).has_extent(Extent.of(changes))
-
-  run_is_reached(:steps(changes), Run { changes })
 }
 
 proof fn runs_join(first: Work, second: Work, a: [Int], b: [Int]) {
@@ -66,7 +54,6 @@ proof fn runs_join(first: Work, second: Work, a: [Int], b: [Int]) {
 
   prove (a + b)[..a.size] == a and (a + b)[a.size..] == b
 
-  run_is_reached(:sequence(first, second), Run { changes: a + b })
   peak_of_joined(a, b)
   valley_of_joined(a, b)
 }
@@ -106,9 +93,6 @@ proof fn run_splits(first: Work, second: Work, run: [Int]) {
   } by {
     a = Run { changes: run[..cut] }
     b = Run { changes: run[cut..] }
-    prove run == a.changes + b.changes
-    run_is_reached(first, a)
-    run_is_reached(second, b)
     peak_of_joined(a.changes, b.changes)
     valley_of_joined(a.changes, b.changes)
   }
@@ -129,11 +113,6 @@ internal proof fn extent_of_sequence(first: Work, second: Work, x: Extent, y: Ex
   all_runs_join(first, second)
 }
 
-internal proof fn extent_of_choice(one: Work, other: Work, x: Extent, y: Extent) {
-  require one.has_extent(x), other.has_extent(y)
-  claim Work.choice(one, other).has_extent(x.or(y))
-}
-
 internal proof fn extent_of_repetition(body: Work, round: Extent, count: Int) {
   require body.has_extent(round)
   claim body.repeated(count).has_extent(round.repeated(count))
@@ -143,7 +122,6 @@ internal proof fn extent_of_repetition(body: Work, round: Extent, count: Int) {
   } else {
     extent_of_repetition(body, round, count - 1)
     extent_of_sequence(body, body.repeated(count - 1), round, round.repeated(count - 1))
-    repeats_split(round, 1, count - 1)
   }
 }
 
@@ -164,8 +142,6 @@ internal spec fn need_of_run(run: [Int], spare: Int) -> Int { max(peak_of(run), 
 
 internal proof fn need_of_steps(changes: [Int], spare: Int) {
   claim Work.steps(changes).needs(spare, need_of_run(changes, spare))
-
-  run_is_reached(:steps(changes), Run { changes })
 }
 
 internal proof fn need_of_sequence(
@@ -187,15 +163,4 @@ internal proof fn need_of_sequence(
   }
 
   all_runs_join(first, second)
-}
-
-internal proof fn need_of_choice(one: Work, other: Work, spare: Int, x: Int, y: Int) {
-  require one.needs(spare, x), other.needs(spare, y)
-  claim Work.choice(one, other).needs(spare, min(x, y))
-}
-
-// A run's peak is at least its net, so leaving less than nothing free is no easier.
-internal proof fn spare_counts_from_zero(work: Work, spare: Int, capacity: Int) {
-  require work.needs(spare, capacity)
-  claim work.needs(max(spare, 0), capacity)
 }
