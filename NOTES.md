@@ -7,7 +7,7 @@
 4. A suggested interleaving runs every step once, in its task's own order, and reaches exactly the peak reported.
 5. The best and worst peaks are exact: some way of running the work reaches each, and none goes outside them.
 6. Repeating work gives what writing it out would, even if the count is too large to write out.
-7. A number that's too large is refused, and never wrapped or rounded.
+7. A number that's too large is refused, and never wrapped or rounded. Work that fits always gets an answer.
 
 ## Other rules
 - A task may release more than it has taken, since a later part has to be able to release what an earlier part took. Use is counted from the start of the work, and may go below zero.

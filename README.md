@@ -52,15 +52,25 @@ A repetition is never written out, so a count of 10^18 is fine. A million tasks 
 `best_peak` is usually a binary search. But if the work has more than about 4,000 ways to trade a higher peak for a lower net, it walks the description, and visits a part once for each place that it's used. Its time then doubles with each `a.then(b).or(a.then(c))`, so write `a.then(b.or(c))`, and it roughly triples with each repetition that's nested in another.
 
 ## What's proved
-These hold for every call that returns an answer.
-- No way of running the work goes above its worst peak, so work that's called safe never exceeds the capacity. Nor does any have a lower peak than its best, or a net outside its range. That's shown for steps and for tasks side by side, and is kept by sequence, choice and repetition.
-- Both groupings of three profiles in sequence give the same peaks and nets, or both are refused.
+work.stet defines the ways that some work can run, and the claims about profiles are in those terms.
+- The best and worst peaks, and the least and most net, are exact: some way of running the work reaches each, and none goes outside them. That holds for any mix of steps, tasks side by side, sequence, choice and repetition.
+- Work is called safe exactly when no way of running it exceeds the capacity.
+- A call is refused exactly when its work is too large, as described above, and the reason that it gives is true.
+- Every call ends, with an answer or that refusal, unless its count is negative. No sum overflows, no index is out of range, and no recursion goes more than 200 calls deep.
+- Both groupings of three profiles, or three tasks, in sequence give the same peaks and nets, or both are refused.
+- A repetition has the peaks and nets of its rounds written out.
 - The net change of a sequence, a repetition or tasks side by side is exactly the sum of the parts.
 - A task's peak and net are those of its steps written out, however it was joined or repeated.
 - A suggested interleaving runs every step once, in its task's order, and reaches exactly the best peak. No interleaving has a lower one.
+- It never gives a task two turns in a row, and it runs the tasks' `hills` in the order that NOTES.md gives, ties included.
+
+## Where the proofs stop
+- They don't limit time or memory, so `best_peak` can still be far too slow on the work described under Speed.
+- They assume that the caller leaves enough stack for those 200 calls. That's why `stet prove` lists `best_peak` under Assumed.
+- `stet add` reports one loop that may not terminate. That's `best_peak`'s walk, whose proof rests on claims, which that count leaves out. A program that calls the package can prove its own `claim terminates` and `claim never panics except ["deep recursion"]`, as test/importer.sh does. But its own `must terminate` or `must not panic` is refused, since Stet doesn't use a package's claims for those.
 
 ## What's only tested
-The tests compare the package with models that try every choice and every interleaving.
-- Some run really reaches the worst peak of combined work, and the best peak of work with alternatives.
-- A task's hills don't depend on how it was grouped or repeated.
-- Work that fits gets an answer, up to the largest amounts, and isn't refused. Arithmetic that isn't proved to fit is checked at run time.
+- A task's hills don't depend on how it was grouped or repeated, and so neither do the suggested turns.
+- The wording of a refusal.
+
+The tests also compare the package with separate models that try every choice and every interleaving, up to the largest amounts that fit. That a count isn't negative is checked at run time.
