@@ -91,6 +91,13 @@ test "a best peak is found inside repetitions that are nested until the amounts 
   expect work.repeated(4) fails :amount
 }
 
+test "work that's doubled 60 times has the best peak of all its rounds" {
+  scratch = 1 << 40
+  var work = tradeoff(scratch)
+  for _ in 0..60 { work = work.repeated(2) }
+  expect work.best_peak() == (1 << 60) + scratch / 2
+}
+
 test "work with one outcome can be nested in any number of repetitions" {
   var work = Profile.of([9, -9]).or(Profile.of([4, -4]))
   for _ in 0..1000 { work = work.repeated(most) }
