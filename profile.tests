@@ -1,3 +1,5 @@
+import random
+
 const most = Int.max_value()
 
 test "a later part starts from what the earlier one left" {
@@ -96,6 +98,26 @@ test "work that's doubled 60 times has the best peak of all its rounds" {
   var work = tradeoff(scratch)
   for _ in 0..60 { work = work.repeated(2) }
   expect work.best_peak() == (1 << 60) + scratch / 2
+}
+
+test "a huge count gets the same best peak however it's split into repetitions" (seed: u64) {
+  var rng = random.new(seed), round = Profile.of([9])
+  for _ in 0..1 + rng.below(4) {
+    scratch = rng.below(1 << rng.below(56))
+    round = round.or(Profile.of([scratch, rng.below(10) - 1 - scratch]))
+  }
+
+  factor_limit = 2 << rng.below(8)
+  var nested = round, count = 1
+  while count < 1 << 50 {
+    factor = 1 + rng.below(factor_limit)
+    nested = nested.repeated(factor)
+    count *= factor
+  }
+
+  // What comes next changes which rounds should take which alternative.
+  next = Profile.of([rng.below(1 << rng.below(56))])
+  expect nested.then(next).best_peak() == round.repeated(count).then(next).best_peak()
 }
 
 test "work with one outcome can be nested in any number of repetitions" {
