@@ -79,6 +79,17 @@ internal fn Choices.repeated(self, count: Count, limit: Size = default_limit) ->
     return :listed(Frozen.of(frontier))
   }
 
+  // Each level of nesting multiplies the walk's time, so rounds of rounds are kept as one level.
+  if self is :repetition(body, rounds) and rounds.checked_mul(count) is some(all_rounds) {
+    prove every spare: Spare {
+      body.need_of_rounds(all_rounds, spare.amount) == @need_of_rounds(count, spare.amount)
+    } by {
+      rounds_multiply(self, count, spare.amount)
+    }
+
+    return :repetition(body, all_rounds)
+  }
+
   :repetition(Frozen.of(self), count)
 }
 

@@ -93,6 +93,13 @@ test "a best peak is found inside repetitions that are nested until the amounts 
   expect work.repeated(4) fails :amount
 }
 
+test "a best peak is found at that edge when steps come between the repetitions" {
+  scratch = 1 << 40
+  var work = tradeoff(scratch)
+  for _ in 0..12 { work = work.repeated(32).then(Profile.of([-1, 1])) }
+  expect work.repeated(2).best_peak() == (1 << 61) + scratch / 2
+}
+
 test "work that's doubled 60 times has the best peak of all its rounds" {
   scratch = 1 << 40
   var work = tradeoff(scratch)

@@ -75,6 +75,18 @@ proof fn rounds_split(body: Choices, earlier: Int, later: Int, spare: Int) {
     == body.need_of_rounds(earlier, body.need_of_rounds(later, spare))
 }
 
+proof fn rounds_multiply(work: Choices, count: Int, spare: Int) {
+  require count >= 0
+  claim if work is :repetition(body, rounds) {
+    work.need_of_rounds(count, spare) == body.need_of_rounds(rounds * count, spare)
+  }
+
+  if count > 0 and work is :repetition(body, rounds) {
+    rounds_multiply(work, count - 1, spare)
+    rounds_split(body.value, rounds, rounds * (count - 1), spare)
+  }
+}
+
 // Leaving more free never takes less capacity, and takes at most that much more.
 proof fn need_rises_slowly(work: Choices, count: Int, low: Int, high: Int) {
   require low <= high
