@@ -60,7 +60,7 @@ work.stet defines the ways that some work can run, and the claims about profiles
 - Both groupings of three profiles, or three tasks, in sequence give the same peaks and nets, or both are refused.
 - A repetition has the peaks and nets of its rounds written out.
 - The net change of a sequence, a repetition or tasks side by side is exactly the sum of the parts.
-- A task's peak and net are those of its steps written out, however it was joined or repeated.
+- A task's peak, net and hills are those of its steps written out, however it was joined or repeated, and so are the turns that are suggested for it.
 - A suggested interleaving runs every step once, in its task's order, and reaches exactly the best peak. No interleaving has a lower one.
 - It never gives a task two turns in a row, and it runs the tasks' `hills` in the order that NOTES.md gives, ties included.
 
@@ -70,7 +70,6 @@ work.stet defines the ways that some work can run, and the claims about profiles
 - `stet add` reports one loop that may not terminate. That's `best_peak`'s walk, whose proof rests on claims, which that count leaves out. A program that calls the package can prove its own `claim terminates` and `claim never panics except ["deep recursion"]`, as test/importer.sh does. But its own `must terminate` or `must not panic` is refused, since Stet doesn't use a package's claims for those.
 
 ## What's only tested
-- A task's hills don't depend on how it was grouped or repeated, and so neither do the suggested turns.
 - The wording of a refusal.
 
 The tests also compare the package with separate models that try every choice and every interleaving, up to the largest amounts that fit. That a count isn't negative is checked at run time.

@@ -6,7 +6,7 @@
 
 import ./run { peak_of, peak_of_joined, span_of, span_of_stretch }
 
-part proofs/hill
+part proofs/hill, proofs/one_outline
 
 // Some consecutive steps of a task. The amounts are relative to the valley that they start from.
 pub data Hill { step_count: Int, peak: Int, net: Int } where step_count > 0 and peak >= max(net, 0)
@@ -71,11 +71,28 @@ pub spec fn Hill.is_more_urgent(self, other: Hill) -> Bool {
   }
 }
 
+// The same order, for any two stretches of steps.
+spec fn is_more_urgent(run: [Int], other: [Int]) -> Bool {
+  if run.sum() < 0 {
+    other.sum() >= 0 or peak_of(run) < peak_of(other)
+  } else {
+    other.sum() >= 0 and peak_of(run) - run.sum() > peak_of(other) - other.sum()
+  }
+}
+
 internal spec fn Hill.summarizes(self, run: [Int]) -> Bool {
   @step_count == run.size
     and @peak == peak_of(run)
     and @net == run.sum()
+    and is_indivisible(run)
     and every done in 0..=run.size { is_on_a_slope(run, done) }
+}
+
+// Wherever a hill is cut, the second piece would have to run as soon as the first had ended.
+spec fn is_indivisible(run: [Int]) -> Bool {
+  opaque
+
+  every cut in 1..run.size { not is_more_urgent(run[..cut], run[cut..]) }
 }
 
 // A hill goes below its start only after its peak, and is below its end only before its peak.

@@ -3,6 +3,8 @@
 import ./bounds { Count }
 import ./extent { repeats_split }
 import ./frontier { Spare }
+import ./hill { outlines_are_the_same }
+import ./parallel { SideBySide }
 import ./profile { Profile }
 import ./run { peak_is_highest_level, peak_of, peak_of_joined, span_of_joined }
 import ./task { Task }
@@ -109,4 +111,23 @@ pub fn joining_tasks_is_associative(a: Task, b: Task, c: Task) -> Bool {
   left?.peak() == right?.peak()
     and left?.net() == right?.net()
     and left?.step_count == right?.step_count
+}
+
+// A task's hills and totals depend only on its steps, and not on how it was joined or repeated.
+pub proof fn same_steps_make_the_same_task(a: Task, b: Task) {
+  require a.changes == b.changes
+  claim identical(a, b)
+
+  outlines_are_the_same(a.hills, b.hills, a.changes)
+}
+
+pub proof fn same_steps_get_the_same_turns(a: [Task], b: [Task]) {
+  require a.size == b.size, every at in 0..a.size { a[at].changes == b[at].changes }
+  claim if SideBySide.of(a) returns plan { SideBySide.of(b).turns == plan.turns }
+
+  prove every at in 0..a.size { identical(a[at], b[at]) } by {
+    same_steps_make_the_same_task(a[at], b[at])
+  }
+
+  prove identical(a, b)
 }

@@ -28,6 +28,8 @@ proof fn joining_keeps_outline(hills: [Hill], next: Hill, run: [Int]) {
   middle = run.size - next.step_count
   start = middle - hills[hills.size - 1].step_count
   peak_of_joined(run[..middle][start..], run[middle..])
+  joining_is_indivisible(run[..middle][start..], run[middle..])
+  prove run[..middle][start..] + run[middle..] == run[start..]
   prove every done in 0..=run.size - start { is_on_a_slope(run[start..], done) } by {
     joining_keeps_slopes(hills[hills.size - 1], next, run[..middle][start..], run[middle..], done)
   }
@@ -44,6 +46,31 @@ proof fn joining_keeps_slopes(first: Hill, second: Hill, a: [Int], b: [Int], don
     peak_of_joined(a[..done], a[done..])
   } else {
     into = done - a.size
+    peak_of_joined(a, b[..into])
+    peak_of_joined(b[..into], b[into..])
+  }
+}
+
+proof fn joining_is_indivisible(a: [Int], b: [Int]) {
+  require is_indivisible(a), is_indivisible(b), not is_more_urgent(a, b)
+  claim is_indivisible(a + b)
+
+  prove every cut in 1..a.size + b.size { not is_more_urgent((a + b)[..cut], (a + b)[cut..]) } by {
+    joining_leaves_no_cut(a, b, cut)
+  }
+}
+
+proof fn joining_leaves_no_cut(a: [Int], b: [Int], cut: Int) {
+  require is_indivisible(a), is_indivisible(b), not is_more_urgent(a, b), 0 < cut < a.size + b.size
+  claim not is_more_urgent((a + b)[..cut], (a + b)[cut..])
+
+  if cut < a.size {
+    prove not is_more_urgent(a[..cut], a[cut..])
+    peak_of_joined(a[cut..], b)
+    peak_of_joined(a[..cut], a[cut..])
+  } else if cut > a.size {
+    into = cut - a.size
+    prove not is_more_urgent(b[..into], b[into..])
     peak_of_joined(a, b[..into])
     peak_of_joined(b[..into], b[into..])
   }
