@@ -29,7 +29,6 @@ proof fn joining_keeps_outline(hills: [Hill], next: Hill, run: [Int]) {
   start = middle - hills[hills.size - 1].step_count
   peak_of_joined(run[..middle][start..], run[middle..])
   joining_is_indivisible(run[..middle][start..], run[middle..])
-  prove run[..middle][start..] + run[middle..] == run[start..]
   prove every done in 0..=run.size - start { is_on_a_slope(run[start..], done) } by {
     joining_keeps_slopes(hills[hills.size - 1], next, run[..middle][start..], run[middle..], done)
   }
@@ -65,12 +64,10 @@ proof fn joining_leaves_no_cut(a: [Int], b: [Int], cut: Int) {
   claim not is_more_urgent((a + b)[..cut], (a + b)[cut..])
 
   if cut < a.size {
-    prove not is_more_urgent(a[..cut], a[cut..])
     peak_of_joined(a[cut..], b)
     peak_of_joined(a[..cut], a[cut..])
   } else if cut > a.size {
     into = cut - a.size
-    prove not is_more_urgent(b[..into], b[into..])
     peak_of_joined(a, b[..into])
     peak_of_joined(b[..into], b[into..])
   }

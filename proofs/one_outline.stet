@@ -9,7 +9,6 @@ internal proof fn outlines_are_the_same(one: [Hill], other: [Hill], run: [Int]) 
   if one.last() is some(last) and other.last() is some(other_last) {
     last_hill_is_longest(one, run, run.size - other_last.step_count)
     last_hill_is_longest(other, run, run.size - last.step_count)
-    prove last == other_last
     outlines_are_the_same(
       one[..one.size - 1],
       other[..other.size - 1],
@@ -27,11 +26,7 @@ proof fn last_hill_is_longest(hills: [Hill], run: [Int], from: Int) {
   start = run.size - hills[hills.size - 1].step_count
   if from < start {
     earlier = hills[..hills.size - 1]
-    prove outlines(earlier, run[..start]) and earlier.size > 0
     every_ending_is_more_urgent(earlier, run[..start], from, hills[hills.size - 1], run[start..])
-    prove not is_more_urgent(run[from..][..start - from], run[from..][start - from..])
-    prove run[from..][..start - from] == run[..start][from..]
-    prove run[from..][start - from..] == run[start..]
   }
 }
 
@@ -48,17 +43,12 @@ proof fn every_ending_is_more_urgent(
 
   if hills.last() is some(last) {
     start = run.size - last.step_count
-    prove is_more_urgent(run[start..], steps)
     if from < start {
       every_ending_is_more_urgent(hills[..hills.size - 1], run[..start], from, next, steps)
       peak_of_joined(run[..start][from..], run[start..])
-      prove run[..start][from..] + run[start..] == run[from..]
     } else if from > start {
       cut = from - start
-      prove is_indivisible(run[start..])
-      prove not is_more_urgent(run[start..][..cut], run[start..][cut..])
       peak_of_joined(run[start..][..cut], run[start..][cut..])
-      prove run[start..][cut..] == run[from..]
     }
   }
 }
