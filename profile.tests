@@ -133,6 +133,15 @@ test "work with one outcome can be nested in any number of repetitions" {
   expect work.best_peak() == 4 and work.worst_peak() == 9
 }
 
+test "work with a thousand tradeoffs can be reused in every branch without slowing down" {
+  var work = tradeoff(1_000_000).repeated(1000)
+  for _ in 0..100 {
+    work = work.then(Profile.of([5, -4])).or(work.then(Profile.of([2])))
+  }
+
+  expect work.best_peak() == 2102
+}
+
 test "a long chain of parts doesn't overflow the stack" {
   var work = tradeoff(1_000_000).repeated(1_000_000)
   step = Profile.of([1])
