@@ -1,5 +1,8 @@
 # Notes
 
+## Open questions
+- May `best_peak` give up? Today it's always exact and never refuses (rules 5 and 7), so on the work under Speed in README.md it can run for years. No exact method is likely to be fast on all work, since a profile that reuses its parts can encode the partition problem, which is NP-hard. The alternative is a limit on its effort, past which it would fail or give a range.
+
 ## Rules that must always hold
 1. Work is called safe only when even its worst peak fits, whichever alternatives are taken and however its tasks interleave.
 2. How I group parts that run one after another makes no difference.

@@ -49,7 +49,12 @@ Numbers are 64-bit Ints. A call fails with `TooLarge` if the highest and lowest 
 ## Speed
 A repetition is never written out, so a count of 10^18 is fine. A million tasks of ten steps are interleaved in about a second (bench/main.stet). `worst_peak`, `is_safe` and the nets take constant time.
 
-`best_peak` is usually a binary search. But if the work has more than about 4,000 ways to trade a higher peak for a lower net, it walks the description, and visits a part once for each place that it's used. Its time then doubles with each `a.then(b).or(a.then(c))`, so write `a.then(b.or(c))`, and it roughly triples with each repetition that's nested in another.
+A task's `a.then(b)` goes through all of `b`'s hills, so build a long task by adding to its end.
+
+`best_peak` is usually a binary search. But once a part has more than about 1,300 ways to trade a higher peak for a lower net, it may walk the description instead. Nothing limits how long that takes, so don't call it on work from an untrusted source. The benchmark ends with three slow cases:
+- It visits a part once for each place that it's used. Its time doubles with each `a.then(b).or(a.then(c))` or `a.then(a)`, so write `a.then(b.or(c))` or `a.repeated(2)`.
+- Its time multiplies, typically by two or three, with each repetition that's nested in another with other work between them. `a.repeated(m).repeated(n)` is walked as one repetition.
+- It only skips rounds that each add the same amount to the capacity that's needed. If a round has millions of tradeoffs of its own, it may go through millions of rounds.
 
 ## What's proved
 work.stet defines the ways that some work can run, and the claims about profiles are in those terms.
@@ -70,6 +75,7 @@ work.stet defines the ways that some work can run, and the claims about profiles
 - `stet add` reports one loop that may not terminate. That's `best_peak`'s walk, whose proof rests on claims, which that count leaves out. A program that calls the package can prove its own `claim terminates` and `claim never panics except ["deep recursion"]`, as test/importer.sh does. But its own `must terminate` or `must not panic` is refused, since Stet doesn't use a package's claims for those.
 
 ## What's only tested
+- That huge counts, and work with few tradeoffs, are answered quickly.
 - The wording of a refusal.
 
 The tests also compare the package with separate models that try every choice and every interleaving, up to the largest amounts that fit. That a count isn't negative is checked at run time.

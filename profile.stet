@@ -145,7 +145,7 @@ pub fn Profile.worst_peak(self) -> Int {
 }
 
 // The lowest peak that the work can have, if every choice is made with that aim. If it has
-// thousands of tradeoffs, this walks through its parts, once for each place that they're used.
+// over a thousand tradeoffs, this may be very slow. See Speed in README.md.
 pub fn Profile.best_peak(self) -> Int {
   claim never panics except ["deep recursion"]
   claim terminates

@@ -58,7 +58,8 @@ fn main() {
     work.best_peak()
   })
 
-  // The slow case: each branch has its own copy of all that came before it.
+  // The rest are best_peak's slow cases. Here each branch has its own copy of all that came before
+  // it.
   time("a tradeoff before 24 branches that each repeat it", () => {
     var work = tradeoff.repeated(1_000_000)
     for _ in 0..24 {
@@ -66,5 +67,20 @@ fn main() {
     }
 
     work.best_peak()
+  })
+
+  time("a tradeoff inside 34 loops of 2 rounds, with steps between", () => {
+    var work = Profile.of([2]).or(Profile.of([1 << 40, 1 - (1 << 40)]))
+    for _ in 0..34 { work = work.repeated(2).then(Profile.of([-1, 1])) }
+    work.best_peak()
+  })
+
+  // Most outer rounds have a best mix of inner rounds that's all their own, so few can be skipped.
+  time("a loop of 1,000,000 rounds, each with 1,000,000 tradeoffs", () => {
+    rounds = 1_000_000
+    scratch = 2 * rounds * rounds
+    inner = Profile.of([rounds + 1]).or(Profile.of([scratch, rounds - scratch])).repeated(rounds)
+    outer = inner.then(Profile.of([-rounds * rounds])).repeated(rounds)
+    outer.then(Profile.of([scratch])).best_peak()
   })
 }
