@@ -2,6 +2,7 @@
 
 ## Open questions
 - May `best_peak` give up? Today it's always exact and never refuses (rules 5 and 7), so on the work under Speed in README.md it can run for years. No exact method is likely to be fast on all work, since a profile that reuses its parts can encode the partition problem, which is NP-hard. The alternative is a limit on its effort, past which it would fail or give a range.
+- Which valleys are "important"? Today `hills` keeps some at which a pause never helps: [5, -5, 4, -4] is two hills, though [4, -4, 5, -5] is one. No peak is affected, but two such tasks get four turns where two would do. The alternative is to join such hills, which would change `hills` and the suggested turns.
 
 ## Rules that must always hold
 1. Work is called safe only when even its worst peak fits, whichever alternatives are taken and however its tasks interleave.
@@ -22,3 +23,4 @@
 - A suggested interleaving never gives a task two turns in a row, or an empty turn.
 - A suggested interleaving runs a whole hill at a time. Hills that end below their start go first, the smallest climb (`peak`) first. The others follow, the longest descent (`peak - net`) first. So [5, -5] runs before [1, -1] wherever it's listed, though either order has the same peak.
 - Two hills tie if both end below their start and have the same climb, or neither does and they have the same descent. Only then does the list's order count, and the earlier task's hill goes first.
+- A task's hills are already in that order, with no ties, and none of them could be cut into two that are. That leaves one way to divide its steps.

@@ -1,8 +1,8 @@
 // Reduces a series of steps to its important peaks and valleys.
 //
-// The important valleys are those at which it could pay to let another task run, and the stretch
-// between two of them is a hill. This is Abdel-Wahab and Kameda's decomposition for "scheduling to
-// minimize maximum cumulative cost".
+// The valleys that are kept are enough places to pause for an interleaving to have the lowest peak,
+// and the stretch between two of them is a hill. This is Abdel-Wahab and Kameda's decomposition for
+// "scheduling to minimize maximum cumulative cost".
 
 import ./run { peak_of, peak_of_joined, span_of, span_of_stretch }
 
