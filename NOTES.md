@@ -1,8 +1,7 @@
 # Notes
 
 ## Open questions
-- May `best_peak` give up? Today it's always exact and never refuses (rules 5 and 7), so on the work under Speed in README.md it can run for years. No exact method is likely to be fast on all work, since a profile that reuses its parts can encode the partition problem, which is NP-hard. The alternative is a limit on its effort, past which it would fail or give a range.
-- Which valleys are "important"? Today `hills` keeps some at which a pause never helps: [5, -5, 4, -4] is two hills, though [4, -4, 5, -5] is one. No peak is affected, but two such tasks get four turns where two would do. The alternative is to join such hills, which would change `hills` and the suggested turns.
+None.
 
 ## Rules that must always hold
 1. Work is called safe only when even its worst peak fits, whichever alternatives are taken and however its tasks interleave.
@@ -12,6 +11,9 @@
 5. The best and worst peaks are exact: some way of running the work reaches each, and none goes outside them.
 6. Repeating work gives what writing it out would, even if the count is too large to write out.
 7. A number that's too large is refused, and never wrapped or rounded. Work that fits always gets an answer.
+8. A pool is called safe only when no timing and no choice of alternatives exceeds the capacity. At "at most N", N workers are safe and N + 1 aren't.
+9. A pool's worst moment can really happen on that many workers, and its amounts add up to exactly the worst peak.
+10. One worker gives the worst peak of a queue's jobs in sequence, and another worker never lowers it.
 
 ## Other rules
 - A task may release more than it has taken, since a later part has to be able to release what an earlier part took. Use is counted from the start of the work, and may go below zero.
@@ -24,3 +26,16 @@
 - A suggested interleaving runs a whole hill at a time. Hills that end below their start go first, the smallest climb (`peak`) first. The others follow, the longest descent (`peak - net`) first. So [5, -5] runs before [1, -1] wherever it's listed, though either order has the same peak.
 - Two hills tie if both end below their start and have the same climb, or neither does and they have the same descent. Only then does the list's order count, and the earlier task's hill goes first.
 - A task's hills are already in that order, with no ties, and none of them could be cut into two that are. That leaves one way to divide its steps.
+- Some valleys are kept though a pause there never helps: [5, -5, 4, -4] is two hills, and [4, -4, 5, -5] is one.
+- `best_peak` is always exact, and never gives up, however long it takes.
+
+## Other rules of a pool
+- Jobs are handed out in queue order, each to a free worker. So the latest job, even if it has ended, leaves room for only `workers - 1` earlier ones to be under way.
+- A job is under way from when it's handed out until it ends, and its worker may pause for any time, even before the first step. What it hasn't released stays in use.
+- Each copy of a job chooses its alternatives afresh. An entry with no copies has no effect, even if it runs alone.
+- A job that runs alone is handed out only when every earlier job has ended, and nothing more is handed out until it ends. That applies to each of its copies.
+- Of the moments that reach the worst peak, the worst moment has the fewest jobs handed out, then the fewest under way, and then those under way earliest in the queue. So a job whose worst peak is its most net, such as [5], is never listed as under way.
+- A queue is refused when it's made if its jobs in sequence would be, or if it has more than 2^63 - 1 jobs. If both are true, it may give either reason.
+- After that, only a worst peak above 2^63 - 1 is refused, along with its moment, however low the use can go. Such a peak isn't safe in any capacity.
+- A negative count, or fewer than one worker, panics.
+- Copies and workers are never written out, and no question about a queue looks for a best peak. With 100,000 entries, each takes a few seconds at most.
