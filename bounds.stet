@@ -7,13 +7,14 @@ import ./run { peak_of, valley_of }
 pub type Count = Int where it >= 0
 
 // Some work can't be summarized, because one of its numbers doesn't fit in an Int.
-pub type TooLarge = amount | step_count
+pub type TooLarge = amount | step_count | job_count
 
 pub TooLarge is Shown {
   fn text(self) -> Text {
     match self {
       :amount => "the highest and lowest use are more than {Int.max_value()} apart"
       :step_count => "a task has more than {Int.max_value()} steps"
+      :job_count => "a queue has more than {Int.max_value()} jobs"
     }
   }
 }

@@ -13,7 +13,7 @@ part proofs/profile
 
 // A summary of all the ways that some work can run. Amounts are relative to its start.
 pub type Profile {
-  bounds: Bounds,
+  internal readonly bounds: Bounds,
   choices: Choices,
   // The work that was summarized. It's only for claims, and is never built.
   pub readonly work: ProofOnly<Work>,

@@ -118,5 +118,6 @@ pub spec fn is_too_large(changes: [Int], reason: TooLarge) -> Bool {
   match reason {
     :amount => span_of(changes) > Int.max_value()
     :step_count => changes.size > Int.max_value()
+    :job_count => false
   }
 }

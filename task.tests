@@ -65,6 +65,7 @@ test "joined tasks can have as many steps and as wide a span as an Int allows, a
 test "a refusal says what was too large" {
   expect "{TooLarge.amount}" == "the highest and lowest use are more than 9223372036854775807 apart"
   expect "{TooLarge.step_count}" == "a task has more than 9223372036854775807 steps"
+  expect "{TooLarge.job_count}" == "a queue has more than 9223372036854775807 jobs"
 }
 
 test "a task's profile combines with others" {

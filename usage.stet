@@ -11,6 +11,7 @@ import ./hill
 import ./interleaving
 import ./parallel
 import ./profile
+import ./queue
 import ./task
 import ./work
 
@@ -19,6 +20,8 @@ pub type Task = task.Task
 pub type Hill = hill.Hill
 pub type SideBySide = parallel.SideBySide
 pub type Turn = interleaving.Turn
+pub type Queue = queue.Queue
+pub type Entry = queue.Entry
 pub type Count = bounds.Count
 pub type TooLarge = bounds.TooLarge
 
