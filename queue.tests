@@ -29,3 +29,58 @@ test "a queue can have as many jobs as an Int allows, and no more" {
   expect Queue.of([copies(1 << 62, []), copies((1 << 62) - 1, [])]) succeeds
   expect Queue.of([copies(1 << 62, []), copies(1 << 62, [])]) fails :job_count
 }
+
+test "a pool needs only what its workers can hold at once" {
+  queue = Queue.of([copies(200, [500, -500])])
+  expect [1, 8, 200, 1000].map(workers => queue.worst_peak(workers))
+    == [500, 4000, 100_000, 100_000]
+  expect queue.is_safe(8, 4000) and not queue.is_safe(8, 3999)
+}
+
+test "a job can't be handed out until a worker is free" {
+  queue = Queue.of([one([10, -10]), one([-4]), one([7, -7])])
+  expect [1, 2, 3].map(workers => queue.worst_peak(workers)) == [10, 13, 17]
+}
+
+test "a job that runs alone overlaps no other" {
+  start = [alone([100]), copies(3, [30, -25])]
+  queue = Queue.of(start + [alone([50, -50])])
+  expect [1, 2, 3].map(workers => queue.worst_peak(workers)) == [165, 165, 190]
+  expect Queue.of(start + [one([50, -50])]).worst_peak(2) == 190
+  expect Queue.of([Entry { ..alone([5, -4]), count: 3 }]).worst_peak(3) == 7
+}
+
+test "an entry with no copies has no effect, even if it runs alone" {
+  unused = Entry { ..alone([9]), count: 0 }
+  expect Queue.of([one([5, -5]), unused, one([6, -6])]).worst_peak(2) == 11
+  expect Queue.of([one([5, -5]), alone([]), one([6, -6])]).worst_peak(2) == 6
+}
+
+test "the start counts toward a pool's peak" {
+  expect Queue.of([]).worst_peak(1) == 0 and Queue.of([one([-4, 3])]).worst_peak(2) == 0
+  expect Queue.of([]).is_safe(1, 0) and not Queue.of([]).is_safe(1, -1)
+}
+
+test "copies and workers aren't written out" {
+  expect server().worst_peak(1) == 1_000_000_000_139
+  expect server().worst_peak(64) == 1_000_000_002_596
+
+  huge = 1_000_000_000_000_000_000
+  queue = Queue.of([copies(2, [3, -3]), copies(huge, [5, -6])])
+  expect queue.worst_peak(4) == 20 and queue.worst_peak(huge) == 5 * huge
+  expect queue.worst_peak(most) == 5 * huge + 6
+}
+
+test "a worst peak that doesn't fit is refused, and isn't safe" {
+  queue = Queue.of([copies(4, [1 << 62, -(1 << 62)])])
+  expect queue.worst_peak(1) == 1 << 62
+  expect queue.worst_peak(2) fails :amount
+  expect not queue.is_safe(2, most)
+  expect not Queue.of([copies(most, [most, -most])]).is_safe(most, most)
+}
+
+test "a worst peak that fits is given, however low the use can go" {
+  half = 1 << 62
+  queue = Queue.of([one([half, -half]), one([half - 1, 1 - half]), copies(9, [-9, 9])])
+  expect queue.worst_peak(each(2, 11)) == most and queue.is_safe(11, most)
+}

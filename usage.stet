@@ -22,6 +22,7 @@ pub type SideBySide = parallel.SideBySide
 pub type Turn = interleaving.Turn
 pub type Queue = queue.Queue
 pub type Entry = queue.Entry
+pub type Workers = queue.Workers
 pub type Count = bounds.Count
 pub type TooLarge = bounds.TooLarge
 
