@@ -6,6 +6,9 @@ import ./profile { Profile }
 
 pub type Workers = Int where it >= 1
 
+// How many workers are safe in some capacity.
+pub type MostWorkers = not_even_one | at_most(Workers) | any_number
+
 // Some copies of a job. If it runs alone, each copy has the whole pool to itself.
 pub data Entry { job: Profile, count: Count = 1, runs_alone: Bool = false }
 
@@ -43,6 +46,19 @@ pub fn Queue.worst_peak(self, workers: Workers) -> Int fails TooLarge {
 // Whether this many workers stay within the capacity that's free at the start, however they run.
 pub fn Queue.is_safe(self, workers: Workers, capacity: Int) -> Bool {
   @find_worst(workers) <= capacity
+}
+
+// How many workers stay within the capacity. Another worker never lowers the peak, so this bisects.
+pub fn Queue.most_workers(self, capacity: Int) -> MostWorkers {
+  var safe: Workers = 1, too_many: Workers = Int.max_value()
+  if not @is_safe(safe, capacity) { return :not_even_one }
+  if @is_safe(too_many, capacity) { return :any_number }
+  while too_many - safe > 1 {
+    middle = safe + (too_many - safe) / 2
+    if @is_safe(middle, capacity) { safe = middle } else { too_many = middle }
+  }
+
+  :at_most(safe)
 }
 
 // Tries each entry as the latest to be handed out. Its job needed a free worker, so only the other

@@ -1,3 +1,5 @@
+import random
+
 const most = Int.max_value()
 
 fn copies(count: Count, changes: [Int]) -> Entry { Entry { job: Profile.of(changes), count } }
@@ -83,4 +85,56 @@ test "a worst peak that fits is given, however low the use can go" {
   half = 1 << 62
   queue = Queue.of([one([half, -half]), one([half - 1, 1 - half]), copies(9, [-9, 9])])
   expect queue.worst_peak(each(2, 11)) == most and queue.is_safe(11, most)
+}
+
+test "the most workers is none, at most some number, or any number" {
+  queue = Queue.of([copies(200, [500, -500])])
+  expect [499, 4499, 99_999, 100_000].map(capacity => queue.most_workers(capacity))
+    == [:not_even_one, :at_most(8), :at_most(199), :any_number]
+  expect Queue.of([one([10, -10]), one([-4]), one([7, -7])]).most_workers(16) == :at_most(2)
+  expect Queue.of([]).most_workers(0) == :any_number
+  expect Queue.of([]).most_workers(-1) == :not_even_one
+}
+
+test "the most workers is found for huge counts and peaks" {
+  expect server().most_workers(1_000_000_010_000) == :at_most(253)
+  expect Queue.of([copies(2, [3, -3]), copies(1_000_000_000_000_000_000, [5, -6])])
+      .most_workers(1_000_000)
+    == :at_most(200_000)
+  expect Queue.of([copies(4, [1 << 62, -(1 << 62)])]).most_workers(most) == :at_most(1)
+  expect Queue.of([copies(most, [1, -1])]).most_workers(most - 1) == :at_most(most - 1)
+  expect Queue.of([copies(most, [1, -1])]).most_workers(most) == :any_number
+}
+
+test "one worker runs the jobs in sequence, and the most workers is the last that's safe" (
+  seed: u64,
+) {
+  var rng = random.new(seed), in_sequence = Profile.of([])
+  entries = List.filled_by(rng.below(12), _ => random_entry(edit rng))
+  for entry in entries {
+    in_sequence = in_sequence.then(entry.job.repeated(entry.count))
+  }
+
+  queue = Queue.of(entries)
+  expect queue.worst_peak(1) == in_sequence.worst_peak()
+
+  workers = 1 + rng.below(1 << rng.below(42))
+  capacity = queue.worst_peak(workers)
+  expect queue.worst_peak(workers + 1) >= capacity
+  match queue.most_workers(capacity) {
+    :not_even_one => panic("{workers} workers are safe")
+    :at_most(limit) => expect limit >= workers
+      and queue.worst_peak(limit) == capacity
+      and queue.worst_peak(limit + 1) > capacity
+    :any_number => expect queue.worst_peak(most) == capacity
+  }
+}
+
+fn random_entry(edit rng: random.Rng) -> Entry {
+  jobs = List.filled_by(2, _ => Profile.of([rng.below(20), -rng.below(30)]))
+  Entry {
+    job: jobs[0].or(jobs[1]),
+    count: rng.below(1 << rng.below(40)),
+    runs_alone: rng.below(8) == 0,
+  }
 }

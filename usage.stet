@@ -23,6 +23,7 @@ pub type Turn = interleaving.Turn
 pub type Queue = queue.Queue
 pub type Entry = queue.Entry
 pub type Workers = queue.Workers
+pub type MostWorkers = queue.MostWorkers
 pub type Count = bounds.Count
 pub type TooLarge = bounds.TooLarge
 
