@@ -47,3 +47,22 @@ fn Paused.end_least(edit self, most: Count) {
 }
 
 fn has_less_excess(a: Group, b: Group) -> Bool { a.excess < b.excess }
+
+// How many copies of each group to pause. The earlier group wins a tie, and a copy with no excess
+// isn't paused.
+internal fn share_workers(groups: [Group], workers: Count) -> List<Count> {
+  var order: List<Size> = List.filled_by(groups.size, at => at)
+  order.sort_with((a, b) => goes_before(groups[a].excess, a, groups[b].excess, b))
+
+  var counts: List<Count> = List.filled(groups.size, 0), idle_workers = workers
+  for at in order {
+    if groups[at].excess > 0 { counts[at] = min(groups[at].count, idle_workers) }
+    idle_workers -= counts[at]
+  }
+
+  counts
+}
+
+fn goes_before(excess: Int, at: Int, other_excess: Int, other_at: Int) -> Bool {
+  excess > other_excess or (excess == other_excess and at < other_at)
+}

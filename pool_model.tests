@@ -1,7 +1,7 @@
 // Compares queues with a model that follows every way that a pool can run, a step at a time.
 
 import random
-import ./usage { Entry, Profile, Queue, Workers }
+import ./usage { Entry, Profile, Queue, UnderWay, Workers }
 
 data Line { alternatives: List<List<Int>>, count: Size, runs_alone: Bool }
 data Running { entry: Size, steps_left: List<Int> }
@@ -64,6 +64,17 @@ fn expect_exact(lines: [Line], workers: Workers) {
   expect queue.worst_peak(workers) == peak
   expect queue.is_safe(workers, peak) and not queue.is_safe(workers, peak - 1)
 
+  first = states
+      .filter(state => state.level == peak)
+      .map(state => (state.handed_out, state.under_way.size, state.under_way.map(job => job.entry)))
+      .min()
+    else panic("some state has the peak")
+  moment = queue.worst_moment(workers)
+  expect moment.handed_out == first.0
+  expect moment.under_way == first.2
+    .chunks_by(entry => entry)
+    .map(copies => { UnderWay { entry: copies[0], count: copies.size } })
+
   job_count = lines.sum(line => line.count)
   nets = states
     .filter(state => state.handed_out == job_count and state.under_way.is_empty())
@@ -85,4 +96,18 @@ test "a pool's answers are the extremes over every timing and alternative" (seed
   var rng = random.new(seed)
   lines = List.filled_by(rng.below(6), _ => random_line(edit rng))
   for workers in 1..=4 { expect_exact(lines, workers) }
+}
+
+test "every short queue of a few kinds of job is answered exactly, ties included" {
+  scripts: List<List<Int>> = [[1], [-1], [1, -1], [2, -1], [1, -2], [2, -2]]
+  kinds = scripts.flat_map(steps => {
+    [1, 2].map(count => Line { alternatives: [steps], count: Size(count), runs_alone: false })
+  })
+
+  workers = each(2, 3, 4)
+  for a in kinds {
+    for b in kinds {
+      for c in kinds { expect_exact([a, b, c], workers) }
+    }
+  }
 }

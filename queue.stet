@@ -1,7 +1,7 @@
 // A queue of jobs, and what it needs when a pool of workers runs it.
 
 import ./bounds { Bounds, Count, TooLarge }
-import ./paused { Group, Paused }
+import ./paused { Group, Paused, share_workers }
 import ./profile { Profile }
 
 pub type Workers = Int where it >= 1
@@ -11,6 +11,13 @@ pub type MostWorkers = not_even_one | at_most(Workers) | any_number
 
 // Some copies of a job. If it runs alone, each copy has the whole pool to itself.
 pub data Entry { job: Profile, count: Count = 1, runs_alone: Bool = false }
+
+// The copies that are under way are at their worst peaks. The other jobs that have been handed out
+// have ended at their most net.
+pub data WorstMoment { handed_out: Count, under_way: List<UnderWay> }
+
+// How many copies of the entry at this position in the queue are under way.
+pub data UnderWay { entry: Size, count: Count }
 
 // Jobs that are handed out in order, each to a free worker.
 pub type Queue {
@@ -38,14 +45,31 @@ pub fn Queue.max_net(self) -> Int { @in_sequence.max_net }
 
 // The most that this many workers could have in use at once.
 pub fn Queue.worst_peak(self, workers: Workers) -> Int fails TooLarge {
-  peak = @find_worst(workers)
+  peak = @find_worst(workers).peak
   if peak > Int.max_value() { fail :amount }
   Int(peak)
 }
 
+// When the worst peak is reached. If there are several such moments, this has the fewest jobs
+// handed out, then the fewest under way, and then those under way earliest in the queue.
+pub fn Queue.worst_moment(self, workers: Workers) -> WorstMoment fails TooLarge {
+  worst = @find_worst(workers)
+  if worst.peak > Int.max_value() { fail :amount }
+  if worst.handed_out == 0 { return WorstMoment { handed_out: 0, under_way: [] } }
+
+  var counts = share_workers(@could_be_paused(worst.entry, worst.earlier), workers - 1)
+  if @entries[worst.entry].excess() > 0 { counts[worst.entry] += 1 }
+  var under_way = List<UnderWay>()
+  for entry, count in counts {
+    if count > 0 { under_way.push(UnderWay { entry, count }) }
+  }
+
+  WorstMoment { handed_out: worst.handed_out, under_way }
+}
+
 // Whether this many workers stay within the capacity that's free at the start, however they run.
 pub fn Queue.is_safe(self, workers: Workers, capacity: Int) -> Bool {
-  @find_worst(workers) <= capacity
+  @find_worst(workers).peak <= capacity
 }
 
 // How many workers stay within the capacity. Another worker never lowers the peak, so this bisects.
@@ -61,14 +85,17 @@ pub fn Queue.most_workers(self, capacity: Int) -> MostWorkers {
   :at_most(safe)
 }
 
+// The latest job to be handed out is a copy of `entry`, and comes after `earlier` others.
+data Worst { peak: i128 = 0, handed_out: Count = 0, entry: Size = 0, earlier: Count = 0 }
+
 // Tries each entry as the latest to be handed out. Its job needed a free worker, so only the other
 // workers can be paused in earlier jobs.
-fn Queue.find_worst(self, workers: Workers) -> i128 {
-  var worst: i128 = 0, net: i128 = 0, paused = Paused.new(workers - 1)
-  for entry in @entries {
+fn Queue.find_worst(self, workers: Workers) -> Worst {
+  var worst = Worst {}, handed_out = 0, net: i128 = 0, paused = Paused.new(workers - 1)
+  for at, entry in @entries {
     if entry.count == 0 { continue }
     job = entry.job.bounds
-    excess = job.highest - job.max_net
+    excess = entry.excess()
 
     // Find how many of the entry's copies should come before the latest. Each one adds its net, or
     // else its peak in place of another job's excess. So if the net is positive, they all should.
@@ -81,7 +108,12 @@ fn Queue.find_worst(self, workers: Workers) -> i128 {
       earlier = paused.add(Group { count: entry.count - 1, excess }, bar: job.highest)
     }
 
-    worst = max(worst, net + i128(earlier) * job.max_net + paused.total_excess + job.highest)
+    peak = net + i128(earlier) * job.max_net + paused.total_excess + job.highest
+    if peak > worst.peak {
+      worst = Worst { peak, handed_out: handed_out + earlier + 1, entry: at, earlier }
+    }
+
+    handed_out += entry.count
     net += i128(entry.count) * job.max_net
     if not entry.runs_alone {
       _ = paused.add(Group { count: entry.count - earlier, excess }, bar: excess)
@@ -90,3 +122,17 @@ fn Queue.find_worst(self, workers: Workers) -> i128 {
 
   worst
 }
+
+// For each entry up to the latest job's, the copies that could still be under way when that job is
+// handed out.
+fn Queue.could_be_paused(self, latest: Size, earlier: Count) -> List<Group> {
+  last_alone = @entries[..latest + 1].find_last_where(entry => entry.runs_alone and entry.count > 0)
+  List.filled_by(latest + 1, at => {
+    has_ended = last_alone is some(alone) and at <= alone
+    count = if has_ended { 0 } else if at == latest { earlier } else { @entries[at].count }
+    Group { count, excess: @entries[at].excess() }
+  })
+}
+
+// How much more a copy holds at its worst peak than when it has ended at its most net.
+fn Entry.excess(self) -> Count { @job.bounds.highest - @job.bounds.max_net }

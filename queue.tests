@@ -138,3 +138,44 @@ fn random_entry(edit rng: random.Rng) -> Entry {
     runs_alone: rng.below(8) == 0,
   }
 }
+
+fn moment(handed_out: Count, under_way: [(Size, Count)]) -> WorstMoment {
+  WorstMoment {
+    handed_out,
+    under_way: under_way.map(((entry, count)) => UnderWay { entry, count }),
+  }
+}
+
+test "the worst moment says which jobs are to blame" {
+  expect Queue.of([copies(200, [500, -500])]).worst_moment(8) == moment(8, [(0, 8)])
+
+  queue = Queue.of([one([10, -10]), one([-4]), one([7, -7])])
+  expect queue.worst_moment(2) == moment(3, [(0, 1), (2, 1)])
+  expect queue.worst_moment(3) == moment(3, [(0, 1), (1, 1), (2, 1)])
+}
+
+test "of the moments with the worst peak, the one with the fewest jobs handed out is given" {
+  start = [alone([100]), copies(3, [30, -25])]
+  queue = Queue.of(start + [alone([50, -50])])
+  expect queue.worst_moment(1) == moment(5, [(2, 1)])
+  expect queue.worst_moment(2) == moment(4, [(1, 2)])
+  expect Queue.of(start + [one([50, -50])]).worst_moment(2) == moment(5, [(1, 1), (2, 1)])
+  expect Queue.of([]).worst_moment(1) == moment(0, [])
+  expect Queue.of([copies(3, [-4, 4])]).worst_moment(2) == moment(0, [])
+}
+
+test "the worst moment then has the fewest jobs under way, and the earliest" {
+  queue = Queue.of([one([4, -4]), one([4, -4]), one([2]), one([9, -9])])
+  expect queue.worst_peak(2) == 15 and queue.worst_moment(2) == moment(4, [(0, 1), (3, 1)])
+  expect queue.worst_peak(4) == 19
+  expect queue.worst_moment(4) == moment(4, [(0, 1), (1, 1), (3, 1)])
+  expect Queue.of([copies(3, [5])]).worst_moment(2) == moment(3, [])
+}
+
+test "the worst moment is found for huge counts, and is refused if its peak is" {
+  expect server().worst_moment(64) == moment(1_000_000_000_001, [(1, 64)])
+  expect Queue.of([copies(2, [3, -3]), copies(1_000_000_000_000_000_000, [5, -6])]).worst_moment(4)
+    == moment(6, [(1, 4)])
+  expect Queue.of([copies(most, [1, -1])]).worst_moment(most) == moment(most, [(0, most)])
+  expect Queue.of([copies(4, [1 << 62, -(1 << 62)])]).worst_moment(2) fails :amount
+}

@@ -24,6 +24,8 @@ pub type Queue = queue.Queue
 pub type Entry = queue.Entry
 pub type Workers = queue.Workers
 pub type MostWorkers = queue.MostWorkers
+pub type WorstMoment = queue.WorstMoment
+pub type UnderWay = queue.UnderWay
 pub type Count = bounds.Count
 pub type TooLarge = bounds.TooLarge
 
