@@ -46,8 +46,51 @@ A `Task` is a plain sequence, with no alternatives, so it can also run beside ot
 
 Numbers are 64-bit Ints. A call fails with `TooLarge` if the highest and lowest possible use are more than 2^63 - 1 apart, or if a task has more steps than that. A negative count panics.
 
+## A pool of workers
+A `Queue` says what its jobs need when a few workers run them. Jobs are handed out in order, each to a free worker, and a worker may pause for any time. What a job hasn't released stays in use after it ends.
+
+```stet
+import local/usage { Entry, Profile, Queue }
+
+fn main() {
+  // Set up, compile 200 files, and then link.
+  build = Queue.of([
+    Entry { job: Profile.of([100]), runs_alone: true },
+    Entry { job: Profile.of([500, -500]), count: 200 },
+    Entry { job: Profile.of([2000, -2100]), runs_alone: true },
+  ])
+
+  Console.print("{build.worst_peak(workers: 8)}")  // 4100
+  Console.print("{build.is_safe(workers: 8, capacity: 4000)}")  // false
+
+  // 9 jobs have been handed out, and 8 copies of entry 1 are under way.
+  moment = build.worst_moment(workers: 8)
+  Console.print("{moment.handed_out} handed out")
+  for jobs in moment.under_way { Console.print("{jobs.count} of entry {jobs.entry}") }
+
+  match build.most_workers(capacity: 4000) {
+    :not_even_one => Console.print("It doesn't fit")
+    :at_most(workers) => Console.print("Use up to {workers} workers")  // 7
+    :any_number => Console.print("Use as many as you like")
+  }
+}
+```
+
+| Call | What it gives |
+|-|-|
+| `Queue.of(entries)` | A queue. Each `Entry` has a `job`, which is any profile, a `count` of its copies, and whether each copy `runs_alone`. Entries are numbered from 0. |
+| `worst_peak(workers)` | The most that could be in use, over all timings and alternatives. |
+| `is_safe(workers, capacity)` | Whether that fits in what's free at the start. |
+| `worst_moment(workers)` | How many jobs have been `handed_out` at that peak, and which are `under_way`. Those are at their worst peaks, and the others have ended at their most net. NOTES.md says how ties are settled. |
+| `most_workers(capacity)` | How many workers are safe: `:not_even_one`, `:at_most(n)` or `:any_number`. |
+| `min_net()`, `max_net()` | The least and most that can be left in use at the end. |
+
+`Queue.of` fails with `TooLarge` if running the jobs one after another would, or if there are more than 2^63 - 1 of them. `worst_peak` and `worst_moment` fail if the peak is above 2^63 - 1, but `is_safe` and `most_workers` always answer. A negative count, or fewer than one worker, panics. A queue has no best peak, and isn't a profile.
+
 ## Speed
 A repetition is never written out, so a count of 10^18 is fine. A million tasks of ten steps are interleaved in about a second (bench/main.stet). `worst_peak`, `is_safe` and the nets take constant time.
+
+A queue's copies and workers aren't written out either, and its jobs' best peaks are never needed. With 100,000 entries, `most_workers` takes under a second, and each other question under 30 ms (bench/pool.stet).
 
 A task's `a.then(b)` goes through all of `b`'s hills, so build a long task by adding to its end.
 
