@@ -1,8 +1,12 @@
 // A queue of jobs, and what it needs when a pool of workers runs it.
 
 import ./bounds { Bounds, Count, TooLarge }
+import ./extent { Extent }
 import ./paused { Group, Paused, share_workers }
 import ./profile { Profile }
+import ./work { Work, extent_of_repetition, extent_of_sequence, extent_of_steps }
+
+part proofs/queue
 
 pub type Workers = Int where it >= 1
 
@@ -23,25 +27,44 @@ pub data UnderWay { entry: Size, count: Count }
 pub type Queue {
   pub readonly entries: List<Entry>,
   // The extremes of running the jobs one after another.
-  in_sequence: Bounds,
+  bounds: Bounds,
 }
+  claim @bounds.extent() == extent_in_sequence(@entries) and job_count(@entries) <= Int.max_value()
 
 pub fn Queue.of(entries: [Entry]) -> Queue fails TooLarge {
-  var in_sequence = Bounds.of([]), job_count = 0
-  for entry in entries {
+  claim if succeeds { identical(result.entries, entries) }
+  claim fails == (is_too_large(entries, :amount) or is_too_large(entries, :job_count))
+  claim if fails reason { is_too_large(entries, reason) }
+  claim never panics
+
+  proof queue_extent_is_exact(entries)
+  var bounds = Bounds.of([]), jobs_so_far = 0
+  for at, entry in entries {
+    invariant bounds.extent() == extent_in_sequence(entries[..at])
+    invariant jobs_so_far == job_count(entries[..at])
+
     if entry.count == 0 { continue }
-    in_sequence = in_sequence.then(entry.job.bounds.repeated(entry.count))
-    job_count = job_count.checked_add(entry.count) else fail :job_count
+    proof start_is_no_larger(entries, at + 1)
+    bounds = bounds.then(entry.job.bounds.repeated(entry.count))
+    jobs_so_far = jobs_so_far.checked_add(entry.count) else fail :job_count
   }
 
-  Queue { entries, in_sequence }
+  Queue { entries, bounds }
 }
 
 // The least that the jobs could leave in use when they've all ended.
-pub fn Queue.min_net(self) -> Int { @in_sequence.min_net }
+pub fn Queue.min_net(self) -> Int {
+  claim result == @entries.sum(entry => entry.count * entry.job.min_net())
+
+  @bounds.min_net
+}
 
 // The most that the jobs could leave in use when they've all ended.
-pub fn Queue.max_net(self) -> Int { @in_sequence.max_net }
+pub fn Queue.max_net(self) -> Int {
+  claim result == @entries.sum(entry => entry.count * entry.job.max_net())
+
+  @bounds.max_net
+}
 
 // The most that this many workers could have in use at once.
 pub fn Queue.worst_peak(self, workers: Workers) -> Int fails TooLarge {
@@ -136,3 +159,22 @@ fn Queue.could_be_paused(self, latest: Size, earlier: Count) -> List<Group> {
 
 // How much more a copy holds at its worst peak than when it has ended at its most net.
 fn Entry.excess(self) -> Count { @job.bounds.highest - @job.bounds.max_net }
+
+// The claims above are written in these terms.
+
+pub spec fn job_count(entries: [Entry]) -> Int { entries.sum(entry => entry.count) }
+
+// The work of running the jobs one after another.
+pub spec fn in_sequence(entries: [Entry]) -> Work {
+  last = entries.last() else return :steps([])
+  :sequence(in_sequence(entries[..entries.size - 1]), last.job.work.repeated(last.count))
+}
+
+// Whether a queue with these entries would be too large for this reason.
+pub spec fn is_too_large(entries: [Entry], reason: TooLarge) -> Bool {
+  match reason {
+    :amount => not in_sequence(entries).fits()
+    :job_count => job_count(entries) > Int.max_value()
+    :step_count => false
+  }
+}
