@@ -4,6 +4,12 @@
 // The difference is its excess, and the jobs to pause are those with the largest.
 
 import ./bounds { Count }
+import ./largest {
+  at_least, copies_join, fewer_reach_a_higher_bar, largest_total, layers, total_of_none,
+  with_copies,
+}
+
+part proofs/paused
 
 // Some copies of a job, and the excess of each.
 internal data Group { count: Count, excess: Count }
@@ -13,37 +19,103 @@ internal type Paused {
   groups: Heap<Group>,
   idle_workers: Count,
   internal readonly total_excess: i128,
+  // These are only for claims. `offered` has the excess of each job that could have been chosen.
+  internal readonly workers: ProofOnly<Count>,
+  internal readonly offered: ProofOnly<List<Int>>,
 }
+  claim is_heap(@groups.items(), has_less_excess)
+  claim @idle_workers + count_of(@groups.items()) == @workers
+  claim are_largest(@groups.items(), @offered, @workers)
+  claim @total_excess == excess_of(@groups.items())
+  claim @total_excess == largest_total(@offered, @workers)
+  claim 0 <= @total_excess <= @workers * Int.max_value()
 
 internal fn Paused.new(workers: Count) -> Paused {
-  Paused { groups: Heap(), idle_workers: workers, total_excess: 0 }
+  claim result.workers == workers and result.offered.is_empty()
+
+  proof total_of_none([], workers)
+  Paused {
+    groups: Heap(),
+    idle_workers: workers,
+    total_excess: 0,
+    workers: proof_only(workers),
+    offered: proof_only([]),
+  }
+}
+
+// Pauses those of the copies that are among the largest so far.
+internal fn Paused.add(edit self, group: Group) {
+  claim @workers == old @workers
+  claim @offered == with_copies(old @offered, group.excess, group.count)
+
+  spec before = @offered
+  count = @add_in_place_of_less(group, bar: group.excess)
+  proof copies_join(before, group.excess, count, group.count - count)
+  proof rest_are_left_out(@groups.items(), before, @workers, group, count)
+  @offered = proof_only(with_copies(before, group.excess, group.count))
 }
 
 // Pauses as many of the copies as there are workers for, and returns how many. A copy can take an
 // idle worker, or that of a job whose excess is less than `bar`.
-internal fn Paused.add(edit self, group: Group, bar: Count) -> Count {
+internal fn Paused.add_in_place_of_less(edit self, group: Group, bar: Count) -> Count {
+  proved require bar <= group.excess
+  claim result == min(group.count, room_above(old @offered, @workers, bar))
+  claim @workers == old @workers and @offered == with_copies(old @offered, group.excess, result)
+
   if bar == 0 { return 0 }
   while @idle_workers < group.count and @groups.peek() is some(least) and least.excess < bar {
-    @end_least(group.count - @idle_workers)
+    invariant is_heap(@groups.items(), has_less_excess)
+    invariant @idle_workers + count_of(@groups.items()) == @workers
+    invariant are_largest(@groups.items(), @offered, @workers - @idle_workers)
+    invariant @total_excess == excess_of(@groups.items())
+    invariant count_from(@groups.items(), bar) == min(@workers, at_least(@offered, bar))
+    invariant @idle_workers <= group.count or are_largest(@groups.items(), @offered, @workers)
+    decreases @groups.size + max(group.count - @idle_workers, 0)
+
+    spec before = @groups.items()
+    proof excess_is_in_range(before)
+    ended = remove_least(edit @groups, most: group.count - @idle_workers)
+    proof excess_is_in_range(@groups.items())
+    proof least_make_way(before, @groups.items(), ended, @offered, @workers - @idle_workers)
+    @idle_workers += ended.count
+    @total_excess -= i128(ended.count) * ended.excess
   }
 
-  count = min(group.count, @idle_workers)
-  if count > 0 { @groups.push(Group { ..group, count }, has_less_excess) }
-  @idle_workers -= count
-  @total_excess += i128(count) * group.excess
-  count
+  spec kept = @groups.items()
+  proof first_is_least(kept, bar)
+  added = Group { ..group, count: min(group.count, @idle_workers) }
+  if added.count > 0 {
+    @groups.push(added, has_less_excess)
+    proof one_group_joins(@groups.items(), kept, added)
+  }
+
+  proof added_are_largest(kept, @groups.items(), added, @offered, @workers, bar)
+  @offered = proof_only(with_copies(@offered, added.excess, added.count))
+  proof largest_add_up(@groups.items(), @offered, @workers)
+  proof excess_is_in_range(@groups.items())
+  @idle_workers -= added.count
+  @total_excess += i128(added.count) * added.excess
+  added.count
 }
 
-// Ends up to `most` copies from the group with the least excess.
-fn Paused.end_least(edit self, most: Count) {
-  least = @groups.pop(has_less_excess) else return
-  count = min(least.count, most)
-  if count < least.count {
-    @groups.push(Group { ..least, count: least.count - count }, has_less_excess)
-  }
+// Removes and returns up to `most` copies from the group with the least excess.
+fn remove_least(edit groups: Heap<Group>, most: Count) -> Group {
+  proved require groups.size > 0, is_heap(groups.items(), has_less_excess)
+  claim is_heap(groups.items(), has_less_excess)
+  claim result.count <= most and (result.count == most or groups.size < old groups.size)
+  claim groups.size <= old groups.size and result.excess == (old groups).items()[0].excess
+  claim every group in (old groups).items() { result.excess <= group.excess }
+  claim are_joined((old groups).items(), groups.items(), result)
 
-  @idle_workers += count
-  @total_excess -= i128(count) * least.excess
+  spec all = groups.items()
+  least = groups.pop(has_less_excess) else never
+  spec others = groups.items()
+  proof one_group_joins(all, others, least)
+  if least.count <= most { return least }
+  rest = Group { ..least, count: least.count - most }
+  groups.push(rest, has_less_excess)
+  proof one_group_joins(groups.items(), others, rest)
+  Group { ..least, count: most }
 }
 
 fn has_less_excess(a: Group, b: Group) -> Bool { a.excess < b.excess }
@@ -65,4 +137,11 @@ internal fn share_workers(groups: [Group], workers: Count) -> List<Count> {
 
 fn goes_before(excess: Int, at: Int, other_excess: Int, other_at: Int) -> Bool {
   excess > other_excess or (excess == other_excess and at < other_at)
+}
+
+// The claims above are written in these terms.
+
+// How many workers are idle, or are paused in a job whose excess is less than `bar`.
+internal spec fn room_above(offered: [Int], workers: Int, bar: Int) -> Int {
+  if bar <= 0 { 0 } else { max(0, workers - at_least(offered, bar)) }
 }

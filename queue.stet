@@ -126,9 +126,10 @@ fn Queue.find_worst(self, workers: Workers) -> Worst {
     if entry.runs_alone {
       paused = Paused.new(workers - 1)
     } else if job.max_net > 0 {
-      _ = paused.add(Group { count: earlier, excess }, bar: excess)
+      paused.add(Group { count: earlier, excess })
     } else {
-      earlier = paused.add(Group { count: entry.count - 1, excess }, bar: job.highest)
+      earlier =
+        paused.add_in_place_of_less(Group { count: entry.count - 1, excess }, bar: job.highest)
     }
 
     peak = net + i128(earlier) * job.max_net + paused.total_excess + job.highest
@@ -138,9 +139,7 @@ fn Queue.find_worst(self, workers: Workers) -> Worst {
 
     handed_out += entry.count
     net += i128(entry.count) * job.max_net
-    if not entry.runs_alone {
-      _ = paused.add(Group { count: entry.count - earlier, excess }, bar: excess)
-    }
+    if not entry.runs_alone { paused.add(Group { count: entry.count - earlier, excess }) }
   }
 
   worst
