@@ -1,10 +1,11 @@
 // The ways that a pool of workers can run some jobs. Nothing here is compiled.
 
-import ./largest { largest_total, more_are_no_less, take_or_leave, total_of_none }
+import ./interleaving { steps_to_peak }
+import ./largest { is_among_largest, largest_total, more_are_no_less, take_or_leave, total_of_none }
 import ./run { peak_is_highest_level, peak_of }
 import ./work { Run, Work }
 
-part proofs/pool_limit
+part proofs/pool_limit, proofs/pool_worst
 
 // One copy of an entry's job, with its worst peak and its most net.
 pub spec data Job { entry: Int, work: Work, runs_alone: Bool, peak: Int, net: Int }
@@ -25,6 +26,10 @@ pub spec data Started { job: Job, run: List<Int>, done: Int, is_under_way: Bool 
   where job.work.has_run(run) and 0 <= done <= run.size and (is_under_way or done == run.size)
 
 pub spec fn Started.in_use(self) -> Int { @run[..@done].sum() }
+
+pub spec fn Started.is_at_its_worst(self) -> Bool {
+  @in_use() == if @is_under_way { @job.peak } else { @job.net }
+}
 
 // The jobs that have been handed out at some moment, in order.
 pub spec data PoolState { started: List<Started> }

@@ -4,7 +4,7 @@
 part of interleaving
 
 // A number of steps after which the run is at its highest, and one after which it's at its lowest.
-spec fn steps_to_peak(run: [Int]) -> Int {
+internal spec fn steps_to_peak(run: [Int]) -> Int {
   claim 0 <= result <= run.size and run[..result].sum() == peak_of(run)
 
   if run.sum() == peak_of(run) { run.size } else { steps_to_peak(run[..run.size - 1]) }
