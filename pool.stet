@@ -1,11 +1,15 @@
 // The ways that a pool of workers can run some jobs. Nothing here is compiled.
 
 import ./interleaving { steps_to_peak }
-import ./largest { is_among_largest, largest_total, more_are_no_less, take_or_leave, total_of_none }
+import ./largest {
+  gain_of_one_more, is_among_largest, with_copies, largest_total, more_are_no_less, take_or_leave,
+  total_of_none,
+}
+import ./paused { room_above }
 import ./run { peak_is_highest_level, peak_of }
 import ./work { Run, Work }
 
-part proofs/pool_limit, proofs/pool_worst
+part proofs/pool_copies, proofs/pool_limit, proofs/pool_worst
 
 // One copy of an entry's job, with its worst peak and its most net.
 pub spec data Job { entry: Int, work: Work, runs_alone: Bool, peak: Int, net: Int }

@@ -2,7 +2,13 @@
 
 import ./bounds { Bounds, Count, TooLarge }
 import ./extent { Extent }
+import ./largest { copies_join, largest_total, total_of_none, with_copies }
 import ./paused { Group, Paused, share_workers }
+import ./pool {
+  Job, PoolState, are_copies, can_reach, copies_add_up, copies_before_worst, excesses,
+  first_highest, highest, highest_is_exact, in_use, level_with, more_workers_use_no_less, net_of,
+  one_copy_is_worst,
+}
 import ./profile { Profile }
 import ./work { Work, extent_of_repetition, extent_of_sequence, extent_of_steps }
 
@@ -68,6 +74,18 @@ pub fn Queue.max_net(self) -> Int {
 
 // The most that this many workers could have in use at once.
 pub fn Queue.worst_peak(self, workers: Workers) -> Int fails TooLarge {
+  claim if @can_exceed(workers, Int.max_value()) { fails :amount } else { succeeds }
+  claim if succeeds { not @can_exceed(workers, result) }
+  claim if succeeds {
+    any state: PoolState {
+      @can_reach(workers, state) and in_use(state.started) == result
+    }
+  }
+
+  claim if succeeds { result == @exact_peak(workers) }
+  claim never panics
+
+  proof highest_is_exact(written_out(@entries), workers)
   peak = @find_worst(workers).peak
   if peak > Int.max_value() { fail :amount }
   Int(peak)
@@ -92,15 +110,27 @@ pub fn Queue.worst_moment(self, workers: Workers) -> WorstMoment fails TooLarge 
 
 // Whether this many workers stay within the capacity that's free at the start, however they run.
 pub fn Queue.is_safe(self, workers: Workers, capacity: Int) -> Bool {
+  claim result == not @can_exceed(workers, capacity)
+  claim result == (@exact_peak(workers) <= capacity)
+  claim never panics
+
+  proof highest_is_exact(written_out(@entries), workers)
   @find_worst(workers).peak <= capacity
 }
 
 // How many workers stay within the capacity. Another worker never lowers the peak, so this bisects.
 pub fn Queue.most_workers(self, capacity: Int) -> MostWorkers {
+  claim every workers: Workers { result.allows(workers) == not @can_exceed(workers, capacity) }
+  claim if result is :at_most(most) { most < Int.max_value() and @can_exceed(most + 1, capacity) }
+  claim never panics
+
+  proof peak_rises_with_workers(self, capacity)
   var safe: Workers = 1, too_many: Workers = Int.max_value()
   if not @is_safe(safe, capacity) { return :not_even_one }
   if @is_safe(too_many, capacity) { return :any_number }
   while too_many - safe > 1 {
+    invariant safe < too_many and @exact_peak(safe) <= capacity < @exact_peak(too_many)
+
     middle = safe + (too_many - safe) / 2
     if @is_safe(middle, capacity) { safe = middle } else { too_many = middle }
   }
@@ -114,35 +144,69 @@ data Worst { peak: i128 = 0, handed_out: Count = 0, entry: Size = 0, earlier: Co
 // Tries each entry as the latest to be handed out. Its job needed a free worker, so only the other
 // workers can be paused in earlier jobs.
 fn Queue.find_worst(self, workers: Workers) -> Worst {
+  spec jobs = written_out(@entries)
+  claim result.peak == @exact_peak(workers)
+  claim result.handed_out == first_highest(jobs, workers - 1, jobs.size)
+  claim result.is_in(@entries)
+
   var worst = Worst {}, handed_out = 0, net: i128 = 0, paused = Paused.new(workers - 1)
   for at, entry in @entries {
+    invariant handed_out == job_count(@entries[..at]) and 0 <= handed_out <= jobs.size
+    invariant net == net_of(jobs, handed_out) and net == extent_in_sequence(@entries[..at]).max_net
+    invariant Int.min_value() <= net <= Int.max_value()
+    invariant paused.workers == workers - 1 and paused.offered == excesses(jobs, handed_out)
+    invariant worst.peak == highest(jobs, workers - 1, handed_out) and worst.is_in(@entries)
+    invariant worst.handed_out == first_highest(jobs, workers - 1, handed_out)
+
+    proof entry_is_written_out(@entries, at)
     if entry.count == 0 { continue }
+    proof start_is_no_larger(@entries, at + 1)
+    earlier = pause_earlier_copies(edit paused, entry, workers - 1)
+    proof worst_copy_is_found(
+      jobs,
+      workers - 1,
+      handed_out,
+      entry.count,
+      job_of(entry, at),
+      earlier,
+    )
     job = entry.job.bounds
-    excess = entry.excess()
-
-    // Find how many of the entry's copies should come before the latest. Each one adds its net, or
-    // else its peak in place of another job's excess. So if the net is positive, they all should.
-    var earlier = if job.max_net > 0 { entry.count - 1 } else { 0 }
-    if entry.runs_alone {
-      paused = Paused.new(workers - 1)
-    } else if job.max_net > 0 {
-      paused.add(Group { count: earlier, excess })
-    } else {
-      earlier =
-        paused.add_in_place_of_less(Group { count: entry.count - 1, excess }, bar: job.highest)
-    }
-
-    peak = net + i128(earlier) * job.max_net + paused.total_excess + job.highest
+    peak = net + i128(earlier) * job.max_net + job.highest + paused.total_excess
     if peak > worst.peak {
       worst = Worst { peak, handed_out: handed_out + earlier + 1, entry: at, earlier }
     }
 
     handed_out += entry.count
     net += i128(entry.count) * job.max_net
-    if not entry.runs_alone { paused.add(Group { count: entry.count - earlier, excess }) }
+    if not entry.runs_alone {
+      paused.add(Group { count: entry.count - earlier, excess: entry.excess() })
+    }
   }
 
   worst
+}
+
+// Finds how many of an entry's copies should come before the latest job, and offers those to the
+// other workers. Each adds its net, or else its peak in place of another job's excess. So if the
+// net is positive they all should, and otherwise just those that gain by being paused.
+fn pause_earlier_copies(edit paused: Paused, entry: Entry, others: Count) -> Count {
+  proved require entry.count > 0, paused.workers == others
+  claim result == copies_before_worst(old paused.offered, others, entry.count, job_of(entry, 0))
+  claim paused.workers == others
+    and paused.offered
+      == if entry.runs_alone { [] } else { with_copies(old paused.offered, entry.excess(), result) }
+
+  job = entry.job.bounds
+  earlier = Group { count: entry.count - 1, excess: entry.excess() }
+  if entry.runs_alone {
+    paused = Paused.new(others)
+    if job.max_net > 0 { earlier.count } else { 0 }
+  } else if job.max_net > 0 {
+    paused.add(earlier)
+    earlier.count
+  } else {
+    paused.add_in_place_of_less(earlier, bar: job.highest)
+  }
 }
 
 // For each entry up to the latest job's, the copies that could still be under way when that job is
@@ -175,5 +239,55 @@ pub spec fn is_too_large(entries: [Entry], reason: TooLarge) -> Bool {
     :amount => not in_sequence(entries).fits()
     :job_count => job_count(entries) > Int.max_value()
     :step_count => false
+  }
+}
+
+// Whether a pool with this many workers can get into this state. pool.stet has the rules.
+pub spec fn Queue.can_reach(self, workers: Int, state: PoolState) -> Bool {
+  can_reach(written_out(@entries), workers, state)
+}
+
+pub spec fn Queue.can_exceed(self, workers: Int, capacity: Int) -> Bool {
+  any state: PoolState {
+    @can_reach(workers, state) and in_use(state.started) > capacity
+  }
+}
+
+// The worst peak, even if it doesn't fit in an Int.
+pub spec fn Queue.exact_peak(self, workers: Int) -> Int {
+  jobs = written_out(@entries)
+  highest(jobs, workers - 1, jobs.size)
+}
+
+pub spec fn MostWorkers.allows(self, workers: Int) -> Bool {
+  match self {
+    :not_even_one => false
+    :at_most(most) => workers <= most
+    :any_number => true
+  }
+}
+
+// Every copy of every entry's job, in queue order.
+pub spec fn written_out(entries: [Entry]) -> [Job] {
+  claim result.size == job_count(entries)
+
+  last = entries.last() else return []
+  at = entries.size - 1
+  written_out(entries[..at]) + copies_of(job_of(last, at), last.count)
+}
+
+spec fn copies_of(job: Job, count: Int) -> [Job] {
+  claim result.size == max(count, 0) and every one in result { one == job }
+
+  if count <= 0 { [] } else { copies_of(job, count - 1) + [job] }
+}
+
+spec fn job_of(entry: Entry, at: Int) -> Job {
+  Job {
+    entry: at,
+    work: entry.job.work,
+    runs_alone: entry.runs_alone,
+    peak: entry.job.bounds.highest,
+    net: entry.job.bounds.max_net,
   }
 }

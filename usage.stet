@@ -10,6 +10,7 @@ import ./bounds
 import ./hill
 import ./interleaving
 import ./parallel
+import ./pool
 import ./profile
 import ./queue
 import ./task
@@ -32,3 +33,6 @@ pub type TooLarge = bounds.TooLarge
 // These are only for claims.
 pub type Work = work.Work
 pub type Run = work.Run
+pub type Job = pool.Job
+pub type Started = pool.Started
+pub type PoolState = pool.PoolState

@@ -34,3 +34,77 @@ proof fn start_is_no_larger(entries: [Entry], size: Int) {
 
   if size < entries.size { start_is_no_larger(entries[..entries.size - 1], size) }
 }
+
+proof fn entry_is_written_out(entries: [Entry], at: Int) {
+  require 0 <= at < entries.size
+  claim are_copies(
+    written_out(entries),
+    job_count(entries[..at]),
+    entries[at].count,
+    job_of(entries[at], at),
+  )
+
+  if at < entries.size - 1 { entry_is_written_out(entries[..entries.size - 1], at) }
+}
+
+// Whether the latest job, if there is one, is where this says.
+spec fn Worst.is_in(self, entries: [Entry]) -> Bool {
+  @handed_out == 0
+    or (@entry < entries.size
+      and @earlier < entries[@entry].count
+      and @handed_out == job_count(entries[..@entry]) + @earlier + 1)
+}
+
+// All that find_worst needs to know about one entry's copies.
+proof fn worst_copy_is_found(
+  jobs: [Job],
+  others: Int,
+  start: Int,
+  count: Int,
+  job: Job,
+  earlier: Int,
+) {
+  require others >= 0, count > 0, are_copies(jobs, start, count, job)
+  require earlier == copies_before_worst(excesses(jobs, start), others, count, job)
+
+  spec offered = if job.runs_alone {
+    []
+  } else {
+    with_copies(excesses(jobs, start), job.excess(), earlier)
+  }
+
+  spec level = net_of(jobs, start) + earlier * job.net + job.peak + largest_total(offered, others)
+  spec end = start + count
+  claim 0 <= earlier < count and net_of(jobs, end) == net_of(jobs, start) + count * job.net
+  claim excesses(jobs, end)
+    == if job.runs_alone { [] } else { with_copies(offered, job.excess(), count - earlier) }
+  claim highest(jobs, others, end) == max(highest(jobs, others, start), level)
+  claim first_highest(jobs, others, end)
+    == if level > highest(jobs, others, start) {
+      start + earlier + 1
+    } else {
+      first_highest(jobs, others, start)
+    }
+
+  copies_add_up(jobs, start, earlier, job)
+  copies_add_up(jobs, start, count, job)
+  copies_join(excesses(jobs, start), job.excess(), earlier, count - earlier)
+  total_of_none([], others)
+  prove level == level_with(jobs, others, start + earlier)
+  one_copy_is_worst(jobs, others, start, count, job)
+}
+
+proof fn peak_rises_with_workers(queue: Queue, capacity: Int) {
+  spec jobs = written_out(queue.entries)
+  claim every fewer: Workers, more: Workers {
+    if fewer <= more { queue.exact_peak(fewer) <= queue.exact_peak(more) }
+  } by {
+    more_workers_use_no_less(jobs, fewer - 1, more - 1, jobs.size)
+  }
+
+  claim every workers: Workers {
+    queue.can_exceed(workers, capacity) == (queue.exact_peak(workers) > capacity)
+  } by {
+    highest_is_exact(jobs, workers)
+  }
+}
