@@ -6,8 +6,10 @@ import ./frontier { Spare }
 import ./hill { outlines_are_the_same }
 import ./parallel { SideBySide }
 import ./profile { Profile }
+import ./queue { Queue, Workers, in_sequence, one_worker_is_a_sequence, peak_rises_with_workers }
 import ./run { peak_is_highest_level, peak_of, peak_of_joined, span_of_joined }
 import ./task { Task }
+import ./work { Run }
 
 pub proof fn profile_covers_its_runs(profile: Profile, changes: [Int]) {
   require profile.work.has_run(changes)
@@ -130,4 +132,25 @@ pub proof fn same_steps_get_the_same_turns(a: [Task], b: [Task]) {
   }
 
   prove identical(a, b)
+}
+
+pub proof fn one_worker_runs_the_jobs_in_sequence(queue: Queue) {
+  spec work = in_sequence(queue.entries)
+  claim queue.worst_peak(1) == queue.exact_peak(1)
+  claim every run: Run {
+    if work.has_run(run.changes) { peak_of(run.changes) <= queue.exact_peak(1) }
+  }
+
+  claim any run: Run {
+    work.has_run(run.changes) and peak_of(run.changes) == queue.exact_peak(1)
+  }
+
+  one_worker_is_a_sequence(queue)
+}
+
+pub proof fn another_worker_never_lowers_the_peak(queue: Queue, fewer: Workers, more: Workers) {
+  require fewer <= more
+  claim if queue.worst_peak(more) returns peak { queue.worst_peak(fewer) <= peak }
+
+  peak_rises_with_workers(queue, Int.max_value())
 }

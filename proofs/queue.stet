@@ -94,7 +94,7 @@ proof fn worst_copy_is_found(
   one_copy_is_worst(jobs, others, start, count, job)
 }
 
-proof fn peak_rises_with_workers(queue: Queue, capacity: Int) {
+internal proof fn peak_rises_with_workers(queue: Queue, capacity: Int) {
   spec jobs = written_out(queue.entries)
   claim every fewer: Workers, more: Workers {
     if fewer <= more { queue.exact_peak(fewer) <= queue.exact_peak(more) }
@@ -107,4 +107,38 @@ proof fn peak_rises_with_workers(queue: Queue, capacity: Int) {
   } by {
     highest_is_exact(jobs, workers)
   }
+}
+
+proof fn one_worker_follows_the_extent(entries: [Entry], size: Int) {
+  require 0 <= size <= entries.size
+
+  spec jobs = written_out(entries)
+  spec end = job_count(entries[..size])
+  claim 0 <= end <= jobs.size
+  claim highest(jobs, 0, end) == extent_in_sequence(entries[..size]).highest
+  claim net_of(jobs, end) == extent_in_sequence(entries[..size]).max_net
+
+  if size > 0 {
+    at = size - 1
+    start = job_count(entries[..at])
+    job = job_of(entries[at], at)
+    one_worker_follows_the_extent(entries, at)
+    entry_is_written_out(entries, at)
+    if entries[at].count > 0 {
+      earlier = copies_before_worst(excesses(jobs, start), 0, entries[at].count, job)
+      worst_copy_is_found(jobs, 0, start, entries[at].count, job, earlier)
+      total_of_none(with_copies(excesses(jobs, start), job.excess(), earlier), 0)
+      total_of_none([], 0)
+    }
+  }
+}
+
+internal proof fn one_worker_is_a_sequence(queue: Queue) {
+  claim in_sequence(queue.entries).has_extent(queue.bounds.extent())
+  claim queue.exact_peak(1) == queue.bounds.highest
+  claim not queue.can_exceed(1, Int.max_value())
+
+  queue_extent_is_exact(queue.entries)
+  one_worker_follows_the_extent(queue.entries, queue.entries.size)
+  highest_is_exact(written_out(queue.entries), 1)
 }
