@@ -9,7 +9,7 @@ import ./paused { room_above }
 import ./run { peak_is_highest_level, peak_of }
 import ./work { Run, Work }
 
-part proofs/pool_copies, proofs/pool_limit, proofs/pool_worst
+part proofs/pool_copies, proofs/pool_limit, proofs/pool_ties, proofs/pool_worst
 
 // One copy of an entry's job, with its worst peak and its most net.
 pub spec data Job { entry: Int, work: Work, runs_alone: Bool, peak: Int, net: Int }
@@ -85,4 +85,17 @@ pub spec fn can_reach(jobs: [Job], workers: Int, state: PoolState) -> Bool {
   any history: History {
     is_history(jobs, workers, history.states) and history.states.last() == state
   }
+}
+
+// The order of moments that tie: the fewest jobs handed out, then the fewest under way, and then
+// those under way earliest in the queue.
+pub spec fn comes_no_later(started: [Started], other: [Started]) -> Bool {
+  opaque
+
+  if started.size != other.size { return started.size < other.size }
+  if busy_workers(started) != busy_workers(other) {
+    return busy_workers(started) < busy_workers(other)
+  }
+
+  every cut in 0..=started.size { busy_workers(started[..cut]) >= busy_workers(other[..cut]) }
 }
