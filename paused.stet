@@ -9,7 +9,7 @@ import ./largest {
   with_copies,
 }
 
-part proofs/paused
+part proofs/paused, proofs/shares
 
 // Some copies of a job, and the excess of each.
 internal data Group { count: Count, excess: Count }
@@ -123,20 +123,38 @@ fn has_less_excess(a: Group, b: Group) -> Bool { a.excess < b.excess }
 // How many copies of each group to pause. The earlier group wins a tie, and a copy with no excess
 // isn't paused.
 internal fn share_workers(groups: [Group], workers: Count) -> List<Count> {
-  var order: List<Size> = List.filled_by(groups.size, at => at)
-  order.sort_with((a, b) => goes_before(groups[a].excess, a, groups[b].excess, b))
+  claim result.size == groups.size
+  claim every at in 0..groups.size { result[at] == share_of(groups, workers, at) }
+
+  var order = List.filled_by(groups.size, at => Rank { excess: groups[at].excess, at })
+  spec unsorted = order
+  order.sort_with(goes_before)
 
   var counts: List<Count> = List.filled(groups.size, 0), idle_workers = workers
-  for at in order {
-    if groups[at].excess > 0 { counts[at] = min(groups[at].count, idle_workers) }
-    idle_workers -= counts[at]
+  for done, rank in order {
+    invariant counts.size == groups.size
+      and idle_workers == max(0, workers - wanted(groups, order[..done]))
+    invariant every earlier in order[..done] {
+      counts[earlier.at] == share_of(groups, workers, earlier.at)
+    }
+
+    proof earlier_ranks_are_ahead(groups, unsorted, order, done)
+    count = if rank.excess > 0 { min(groups[rank.at].count, idle_workers) } else { 0 }
+    counts[rank.at] = count
+    idle_workers -= count
+  }
+
+  prove every at in 0..groups.size { counts[at] == share_of(groups, workers, at) } by {
+    prove order.has(unsorted[at])
   }
 
   counts
 }
 
-fn goes_before(excess: Int, at: Int, other_excess: Int, other_at: Int) -> Bool {
-  excess > other_excess or (excess == other_excess and at < other_at)
+data Rank { excess: Count, at: Size }
+
+fn goes_before(a: Rank, b: Rank) -> Bool {
+  a.excess > b.excess or (a.excess == b.excess and a.at < b.at)
 }
 
 // The claims above are written in these terms.
@@ -144,4 +162,27 @@ fn goes_before(excess: Int, at: Int, other_excess: Int, other_at: Int) -> Bool {
 // How many workers are idle, or are paused in a job whose excess is less than `bar`.
 internal spec fn room_above(offered: [Int], workers: Int, bar: Int) -> Int {
   if bar <= 0 { 0 } else { max(0, workers - at_least(offered, bar)) }
+}
+
+// A group gets the workers that are left by the copies ahead of it.
+internal spec fn share_of(groups: [Group], workers: Int, at: Int) -> Int {
+  require 0 <= at < groups.size
+
+  left = max(0, workers - count_ahead(groups, groups.size, groups[at].excess, at))
+  if groups[at].excess == 0 { 0 } else { min(groups[at].count, left) }
+}
+
+// How many copies in the first `size` groups are ahead of one with this excess and position.
+internal spec fn count_ahead(groups: [Group], size: Int, excess: Int, at: Int) -> Int {
+  require size <= groups.size
+  claim result >= 0
+
+  if size <= 0 { return 0 }
+  last = groups[size - 1]
+  count_ahead(groups, size - 1, excess, at)
+    + if is_ahead(last.excess, size - 1, excess, at) { last.count } else { 0 }
+}
+
+internal spec fn is_ahead(excess: Int, at: Int, other_excess: Int, other_at: Int) -> Bool {
+  excess > other_excess or (excess == other_excess and at < other_at)
 }

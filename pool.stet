@@ -2,14 +2,14 @@
 
 import ./interleaving { steps_to_peak }
 import ./largest {
-  gain_of_one_more, is_among_largest, with_copies, largest_total, more_are_no_less, take_or_leave,
-  total_of_none,
+  at_least, gain_of_one_more, is_among_largest, with_copies, largest_total, more_are_no_less,
+  take_or_leave, total_of_none,
 }
-import ./paused { room_above }
+import ./paused { is_ahead, room_above }
 import ./run { peak_is_highest_level, peak_of }
 import ./work { Run, Work }
 
-part proofs/pool_copies, proofs/pool_limit, proofs/pool_ties, proofs/pool_worst
+part proofs/pool_blame, proofs/pool_copies, proofs/pool_limit, proofs/pool_ties, proofs/pool_worst
 
 // One copy of an entry's job, with its worst peak and its most net.
 pub spec data Job { entry: Int, work: Work, runs_alone: Bool, peak: Int, net: Int }
@@ -38,9 +38,13 @@ pub spec fn Started.is_at_its_worst(self) -> Bool {
 // The jobs that have been handed out at some moment, in order.
 pub spec data PoolState { started: List<Started> }
 
-pub spec fn in_use(started: [Started]) -> Int { started.sum(job => job.in_use()) }
+pub spec fn in_use(started: [Started]) -> Int { started.sum(one => one.in_use()) }
 
-pub spec fn busy_workers(started: [Started]) -> Int { started.count(job => job.is_under_way) }
+pub spec fn busy_workers(started: [Started]) -> Int { started.count(one => one.is_under_way) }
+
+pub spec fn copies_under_way(started: [Started], entry: Int) -> Int {
+  started.count(one => one.is_under_way and one.job.entry == entry)
+}
 
 // Whether the next job was handed out to a free worker, and none that runs alone overlaps another.
 pub spec fn hands_out(jobs: [Job], workers: Int, before: [Started], after: [Started]) -> Bool {
