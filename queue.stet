@@ -3,16 +3,18 @@
 import ./bounds { Bounds, Count, TooLarge }
 import ./extent { Extent }
 import ./largest { copies_join, largest_total, total_of_none, with_copies }
-import ./paused { Group, Paused, share_workers }
+import ./paused { Group, Paused, count_ahead, own_copies_come_next, share_of, share_workers }
 import ./pool {
-  Job, PoolState, are_copies, can_reach, copies_add_up, copies_before_worst, excesses,
-  first_highest, highest, highest_is_exact, in_use, level_with, more_workers_use_no_less, net_of,
-  one_copy_is_worst,
+  Job, PoolState, Started, are_in_queue_order, comes_no_later, copies_ahead, copies_under_way,
+  highest_is_first_reached, is_worst_state, jobs_ahead, worst_state_adds_up, worst_state_blames,
+  worst_state_comes_first, worst_state_is_reached, are_copies, can_reach, copies_add_up,
+  copies_before_worst, excesses, first_highest, highest, highest_is_exact, in_use, level_with,
+  more_workers_use_no_less, net_of, one_copy_is_worst,
 }
 import ./profile { Profile }
 import ./work { Work, extent_of_repetition, extent_of_sequence, extent_of_steps }
 
-part proofs/queue
+part proofs/moment, proofs/queue
 
 pub type Workers = Int where it >= 1
 
@@ -95,18 +97,26 @@ pub fn Queue.worst_peak(self, workers: Workers) -> Int fails TooLarge {
 // When the worst peak is reached. If there are several such moments, this has the fewest jobs
 // handed out, then the fewest under way, and then those under way earliest in the queue.
 pub fn Queue.worst_moment(self, workers: Workers) -> WorstMoment fails TooLarge {
-  worst = @find_worst(workers)
-  if worst.peak > Int.max_value() { fail :amount }
-  if worst.handed_out == 0 { return WorstMoment { handed_out: 0, under_way: [] } }
-
-  var counts = share_workers(@could_be_paused(worst.entry, worst.earlier), workers - 1)
-  if @entries[worst.entry].excess() > 0 { counts[worst.entry] += 1 }
-  var under_way = List<UnderWay>()
-  for entry, count in counts {
-    if count > 0 { under_way.push(UnderWay { entry, count }) }
+  claim if @can_exceed(workers, Int.max_value()) { fails :amount } else { succeeds }
+  claim if succeeds { is_in_queue_order(result.under_way, @entries.size) }
+  claim if succeeds {
+    any state: PoolState {
+      @is_first_worst(workers, state) and result.describes(state.started, @entries.size)
+    }
   }
 
-  WorstMoment { handed_out: worst.handed_out, under_way }
+  claim never panics
+
+  proof highest_is_exact(written_out(@entries), workers)
+  worst = @find_worst(workers)
+  if worst.peak > Int.max_value() { fail :amount }
+  moment = WorstMoment {
+    handed_out: worst.handed_out,
+    under_way: listed(@count_under_way(worst, workers)),
+  }
+
+  proof moment_is_reached(self, workers, moment)
+  moment
 }
 
 // Whether this many workers stay within the capacity that's free at the start, however they run.
@@ -210,15 +220,52 @@ fn pause_earlier_copies(edit paused: Paused, entry: Entry, others: Count) -> Cou
   }
 }
 
-// For each entry up to the latest job's, the copies that could still be under way when that job is
-// handed out.
-fn Queue.could_be_paused(self, latest: Size, earlier: Count) -> List<Group> {
-  last_alone = @entries[..latest + 1].find_last_where(entry => entry.runs_alone and entry.count > 0)
-  List.filled_by(latest + 1, at => {
-    has_ended = last_alone is some(alone) and at <= alone
-    count = if has_ended { 0 } else if at == latest { earlier } else { @entries[at].count }
-    Group { count, excess: @entries[at].excess() }
+// How many copies of each entry are under way at the worst moment.
+fn Queue.count_under_way(self, worst: Worst, workers: Workers) -> List<Count> {
+  proved require worst.is_in(@entries)
+  claim result.size == @entries.size
+  claim every at in 0..@entries.size {
+    result[at] == blamed(@entries, workers, worst.handed_out, at)
+  }
+
+  if worst.handed_out == 0 { return List.filled(@entries.size, 0) }
+
+  // These are the jobs before the latest, back to the last that runs alone.
+  last_alone =
+    @entries[..worst.entry + 1].find_last_where(entry => entry.runs_alone and entry.count > 0)
+  first = last_alone.map(at => at + 1) else 0
+  groups = List.filled_by(@entries.size, at => Group {
+    count: if at < first or at > worst.entry {
+      0
+    } else if at == worst.entry {
+      worst.earlier
+    } else {
+      @entries[at].count
+    },
+    excess: @entries[at].excess(),
   })
+
+  var counts = share_workers(groups, workers - 1)
+  proof shares_are_blamed(@entries, workers, worst, first, groups)
+  if groups[worst.entry].excess > 0 { counts[worst.entry] += 1 }
+  counts
+}
+
+fn listed(counts: [Count]) -> List<UnderWay> {
+  claim is_in_queue_order(result, counts.size)
+  claim every entry in 0..counts.size { copies_listed(result, entry) == counts[entry] }
+
+  var under_way = List<UnderWay>()
+  for entry, count in counts {
+    invariant is_in_queue_order(under_way, entry)
+    invariant every at in 0..counts.size {
+      copies_listed(under_way, at) == if at < entry { counts[at] } else { 0 }
+    }
+
+    if count > 0 { under_way.push(UnderWay { entry, count }) }
+  }
+
+  under_way
 }
 
 // How much more a copy holds at its worst peak than when it has ended at its most net.
@@ -258,6 +305,35 @@ pub spec fn Queue.can_exceed(self, workers: Int, capacity: Int) -> Bool {
 pub spec fn Queue.exact_peak(self, workers: Int) -> Int {
   jobs = written_out(@entries)
   highest(jobs, workers - 1, jobs.size)
+}
+
+// Whether the pool can reach this state, which has the worst peak and comes first of those that do.
+pub spec fn Queue.is_first_worst(self, workers: Int, state: PoolState) -> Bool {
+  @can_reach(workers, state)
+    and in_use(state.started) == @exact_peak(workers)
+    and every other: PoolState {
+      if @can_reach(workers, other) and in_use(other.started) == in_use(state.started) {
+        comes_no_later(state.started, other.started)
+      }
+    }
+}
+
+pub spec fn WorstMoment.describes(self, started: [Started], entry_count: Int) -> Bool {
+  @handed_out == started.size
+    and (every one in started { one.is_at_its_worst() })
+    and every entry in 0..entry_count {
+      copies_listed(@under_way, entry) == copies_under_way(started, entry)
+    }
+}
+
+pub spec fn copies_listed(under_way: [UnderWay], entry: Int) -> Int {
+  under_way.sum(copies => if copies.entry == entry { copies.count } else { 0 })
+}
+
+// Whether each item has some copies of a real entry, which is later than those before it.
+pub spec fn is_in_queue_order(under_way: [UnderWay], entry_count: Int) -> Bool {
+  (every copies in under_way { copies.count > 0 and copies.entry < entry_count })
+    and every at in 1..under_way.size { under_way[at - 1].entry < under_way[at].entry }
 }
 
 pub spec fn MostWorkers.allows(self, workers: Int) -> Bool {
