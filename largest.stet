@@ -35,25 +35,6 @@ internal proof fn copies_join(amounts: [Int], amount: Int, earlier: Int, later: 
 internal proof fn total_of_none(amounts: [Int], most: Int) {
   require most >= 0, most == 0 or amounts.is_empty()
   claim largest_total(amounts, most) == 0
-
-  layers_of_none(amounts, most, Int.max_value())
-}
-
-proof fn layers_of_none(amounts: [Int], most: Int, height: Int) {
-  require most >= 0, most == 0 or amounts.is_empty()
-  claim layers(amounts, most, height) == 0
-}
-
-internal proof fn more_are_no_less(amounts: [Int], fewer: Int, more: Int) {
-  require fewer <= more
-  claim largest_total(amounts, fewer) <= largest_total(amounts, more)
-
-  more_layers_are_no_less(amounts, fewer, more, Int.max_value())
-}
-
-proof fn more_layers_are_no_less(amounts: [Int], fewer: Int, more: Int, height: Int) {
-  require fewer <= more
-  claim layers(amounts, fewer, height) <= layers(amounts, more, height)
 }
 
 // Whether a further amount is one of the largest. The earlier ones win a tie.
@@ -89,10 +70,7 @@ proof fn layers_take_or_leave(amounts: [Int], most: Int, amount: Int, height: In
     total == layers(amounts, most, height) and total >= taken
   }
 
-  if height > 0 {
-    layers_take_or_leave(amounts, most, amount, height - 1)
-    fewer_reach_a_higher_bar(amounts, min(amount, height), max(amount, height))
-  }
+  if height > 0 { layers_take_or_leave(amounts, most, amount, height - 1) }
 }
 
 // A further amount pushes out the least of the largest, which is less than `bar` exactly if too few
@@ -117,13 +95,5 @@ proof fn layers_gain(amounts: [Int], most: Int, amount: Int, bar: Int, height: I
     gain <= max(0, min(amount, height) - bar)
   }
 
-  if height > 0 {
-    layers_gain(amounts, most, amount, bar, height - 1)
-    fewer_reach_a_higher_bar(amounts, min(bar, height), max(bar, height))
-  }
-}
-
-internal proof fn fewer_reach_a_higher_bar(amounts: [Int], low: Int, high: Int) {
-  require low <= high
-  claim at_least(amounts, high) <= at_least(amounts, low)
+  if height > 0 { layers_gain(amounts, most, amount, bar, height - 1) }
 }

@@ -4,10 +4,7 @@
 // The difference is its excess, and the jobs to pause are those with the largest.
 
 import ./bounds { Count }
-import ./largest {
-  at_least, copies_join, fewer_reach_a_higher_bar, largest_total, layers, total_of_none,
-  with_copies,
-}
+import ./largest { at_least, largest_total, layers, with_copies }
 
 part proofs/paused, proofs/shares
 
@@ -33,7 +30,6 @@ internal type Paused {
 internal fn Paused.new(workers: Count) -> Paused {
   claim result.workers == workers and result.offered.is_empty()
 
-  proof total_of_none([], workers)
   Paused {
     groups: Heap(),
     idle_workers: workers,
@@ -50,7 +46,6 @@ internal fn Paused.add(edit self, group: Group) {
 
   spec before = @offered
   count = @add_in_place_of_less(group, bar: group.excess)
-  proof copies_join(before, group.excess, count, group.count - count)
   proof rest_are_left_out(@groups.items(), before, @workers, group, count)
   @offered = proof_only(with_copies(before, group.excess, group.count))
 }
@@ -64,18 +59,18 @@ internal fn Paused.add_in_place_of_less(edit self, group: Group, bar: Count) -> 
 
   if bar == 0 { return 0 }
   while @idle_workers < group.count and @groups.peek() is some(least) and least.excess < bar {
-    invariant is_heap(@groups.items(), has_less_excess)
     invariant @idle_workers + count_of(@groups.items()) == @workers
     invariant are_largest(@groups.items(), @offered, @workers - @idle_workers)
     invariant @total_excess == excess_of(@groups.items())
-    invariant count_from(@groups.items(), bar) == min(@workers, at_least(@offered, bar))
     invariant @idle_workers <= group.count or are_largest(@groups.items(), @offered, @workers)
+
+    // No job at or above the bar loses its worker.
+    invariant count_from(@groups.items(), bar) == min(@workers, at_least(@offered, bar))
     decreases @groups.size + max(group.count - @idle_workers, 0)
 
     spec before = @groups.items()
     proof excess_is_in_range(before)
     ended = remove_least(edit @groups, most: group.count - @idle_workers)
-    proof excess_is_in_range(@groups.items())
     proof least_make_way(before, @groups.items(), ended, @offered, @workers - @idle_workers)
     @idle_workers += ended.count
     @total_excess -= i128(ended.count) * ended.excess
@@ -142,10 +137,6 @@ internal fn share_workers(groups: [Group], workers: Count) -> List<Count> {
     count = if rank.excess > 0 { min(groups[rank.at].count, idle_workers) } else { 0 }
     counts[rank.at] = count
     idle_workers -= count
-  }
-
-  prove every at in 0..groups.size { counts[at] == share_of(groups, workers, at) } by {
-    prove order.has(unsorted[at])
   }
 
   counts

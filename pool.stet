@@ -2,8 +2,8 @@
 
 import ./interleaving { steps_to_peak }
 import ./largest {
-  at_least, gain_of_one_more, is_among_largest, with_copies, largest_total, more_are_no_less,
-  take_or_leave, total_of_none,
+  at_least, gain_of_one_more, is_among_largest, largest_total, take_or_leave, total_of_none,
+  with_copies,
 }
 import ./paused { is_ahead, room_above }
 import ./run { peak_is_highest_level, peak_of }

@@ -5,14 +5,14 @@ import ./extent { Extent }
 import ./largest { copies_join, largest_total, total_of_none, with_copies }
 import ./paused { Group, Paused, count_ahead, own_copies_come_next, share_of, share_workers }
 import ./pool {
-  Job, PoolState, Started, are_in_queue_order, comes_no_later, copies_ahead, copies_under_way,
-  highest_is_first_reached, is_worst_state, jobs_ahead, worst_state_adds_up, worst_state_blames,
-  worst_state_comes_first, worst_state_is_reached, are_copies, can_reach, copies_add_up,
-  copies_before_worst, excesses, first_highest, highest, highest_is_exact, in_use, level_with,
-  more_workers_use_no_less, net_of, one_copy_is_worst,
+  Job, PoolState, Started, are_copies, are_in_queue_order, can_reach, comes_no_later, copies_add_up,
+  copies_ahead, copies_before_worst, copies_under_way, excesses, first_highest, highest,
+  highest_is_exact, highest_is_first_reached, in_use, is_worst_state, jobs_ahead,
+  more_workers_use_no_less, net_of, one_copy_is_worst, worst_state_adds_up, worst_state_blames,
+  worst_state_comes_first, worst_state_is_reached,
 }
 import ./profile { Profile }
-import ./work { Work, extent_of_repetition, extent_of_sequence, extent_of_steps }
+import ./work { Work, extent_of_repetition, extent_of_sequence }
 
 part proofs/moment, proofs/queue
 
@@ -257,11 +257,6 @@ fn listed(counts: [Count]) -> List<UnderWay> {
 
   var under_way = List<UnderWay>()
   for entry, count in counts {
-    invariant is_in_queue_order(under_way, entry)
-    invariant every at in 0..counts.size {
-      copies_listed(under_way, at) == if at < entry { counts[at] } else { 0 }
-    }
-
     if count > 0 { under_way.push(UnderWay { entry, count }) }
   }
 

@@ -41,32 +41,12 @@ proof fn first_is_least(groups: [Group], bar: Int) {
   claim if groups.is_empty() or groups[0].excess >= bar {
     count_from(groups, bar) == count_of(groups)
   }
-
-  prove every at in 0..groups.size { groups[0].excess <= groups[at].excess } by {
-    first_is_below(groups, at)
-  }
-}
-
-proof fn first_is_below(groups: [Group], at: Int) {
-  require is_heap(groups, has_less_excess), 0 <= at < groups.size
-  claim groups[0].excess <= groups[at].excess
-
-  if at > 0 { first_is_below(groups, (at - 1) / 2) }
 }
 
 proof fn least_make_way(all: [Group], rest: [Group], least: Group, offered: [Int], busy: Int) {
   require count_of(all) == busy, are_largest(all, offered, busy), are_joined(all, rest, least)
   require every group in all { least.excess <= group.excess }
   claim are_largest(rest, offered, busy - least.count)
-
-  prove every bar: Int {
-    if bar > 0 {
-      count_from(rest, bar) == min(busy - least.count, at_least(offered, bar))
-    }
-  } by {
-    prove count_from(rest, bar) <= count_of(rest)
-    prove if bar <= least.excess { count_from(all, bar) == busy }
-  }
 }
 
 proof fn added_are_largest(
@@ -82,15 +62,6 @@ proof fn added_are_largest(
   require count_from(kept, bar) == min(workers, at_least(offered, bar))
   require count_of(all) == workers or are_largest(kept, offered, workers)
   claim are_largest(all, with_copies(offered, added.excess, added.count), workers)
-
-  spec after = with_copies(offered, added.excess, added.count)
-  prove every level: Int {
-    if level > 0 {
-      count_from(all, level) == min(workers, at_least(after, level))
-    }
-  } by {
-    if level >= bar { fewer_reach_a_higher_bar(offered, bar, level) }
-  }
 }
 
 proof fn rest_are_left_out(
@@ -105,14 +76,6 @@ proof fn rest_are_left_out(
 
   spec after = with_copies(offered, group.excess, group.count)
   claim are_largest(groups, after, workers) and excess_of(groups) == largest_total(after, workers)
-
-  prove every bar: Int {
-    if bar > 0 {
-      count_from(groups, bar) == min(workers, at_least(after, bar))
-    }
-  } by {
-    if bar <= group.excess { fewer_reach_a_higher_bar(offered, bar, group.excess) }
-  }
 
   largest_add_up(groups, after, workers)
 }
@@ -132,13 +95,5 @@ proof fn layers_add_up(groups: [Group], offered: [Int], most: Int, height: Count
   require are_largest(groups, offered, most)
   claim excess_up_to(groups, height) == layers(offered, most, height)
 
-  if height > 0 {
-    layers_add_up(groups, offered, most, height - 1)
-    one_layer_more(groups, height)
-  }
-}
-
-proof fn one_layer_more(groups: [Group], height: Int) {
-  claim excess_up_to(groups, height)
-    == excess_up_to(groups, height - 1) + count_from(groups, height)
+  if height > 0 { layers_add_up(groups, offered, most, height - 1) }
 }

@@ -73,10 +73,7 @@ internal proof fn more_workers_use_no_less(jobs: [Job], fewer: Int, more: Int, s
   require fewer <= more, size <= jobs.size
   claim highest(jobs, fewer, size) <= highest(jobs, more, size)
 
-  if size > 0 {
-    more_workers_use_no_less(jobs, fewer, more, size - 1)
-    more_are_no_less(excesses(jobs, size - 1), fewer, more)
-  }
+  if size > 0 { more_workers_use_no_less(jobs, fewer, more, size - 1) }
 }
 
 spec fn are_first_of(started: [Started], jobs: [Job]) -> Bool {
@@ -101,39 +98,11 @@ spec fn is_orderly(jobs: [Job], workers: Int, started: [Started]) -> Bool {
     and busy_workers(earlier) <= if latest.job.runs_alone { 0 } else { workers - 1 }
 }
 
-proof fn handing_out_is_orderly(jobs: [Job], workers: Int, before: [Started], after: [Started]) {
-  require is_orderly(jobs, workers, before), hands_out(jobs, workers, before, after)
-  claim is_orderly(jobs, workers, after)
-
-  prove after[..after.size - 1] == before
-  prove can_be_paused(before)
-}
-
-proof fn advancing_is_orderly(jobs: [Job], workers: Int, before: [Started], after: [Started]) {
-  require is_orderly(jobs, workers, before), advances(before, after)
-  claim is_orderly(jobs, workers, after)
-
-  prove every at in 0..before.size {
-    after[at].job == before[at].job and (before[at].is_under_way or not after[at].is_under_way)
-  }
-
-  prove busy_workers(after[..after.size - 1]) <= busy_workers(before[..before.size - 1])
-}
-
 proof fn history_is_orderly(jobs: [Job], workers: Int, states: [PoolState]) {
   require is_history(jobs, workers, states)
   claim states.size > 0 and is_orderly(jobs, workers, states[states.size - 1].started)
 
-  if states.size > 1 {
-    before = states[states.size - 2].started
-    after = states[states.size - 1].started
-    history_is_orderly(jobs, workers, states[..states.size - 1])
-    if advances(before, after) {
-      advancing_is_orderly(jobs, workers, before, after)
-    } else {
-      handing_out_is_orderly(jobs, workers, before, after)
-    }
-  }
+  if states.size > 1 { history_is_orderly(jobs, workers, states[..states.size - 1]) }
 }
 
 proof fn state_is_orderly(jobs: [Job], workers: Int, state: PoolState) {
@@ -165,16 +134,12 @@ proof fn earlier_jobs_stay_within(jobs: [Job], most: Int, started: [Started]) {
     earlier = started[..started.size - 1]
     job_stays_within(last)
     if last.job.runs_alone {
-      prove busy_workers(earlier) == 0
       earlier_jobs_stay_within(jobs, 0, earlier)
       total_of_none(excesses(jobs, earlier.size), 0)
-      total_of_none([], most)
     } else {
       earlier_jobs_stay_within(jobs, if last.is_under_way { most - 1 } else { most }, earlier)
       take_or_leave(excesses(jobs, earlier.size), most, last.job.excess())
     }
-  } else {
-    total_of_none([], most)
   }
 }
 

@@ -44,14 +44,12 @@ proof fn no_rival_picks_fewer(jobs: [Job], most: Int, rival: [Started], from: In
     last = rival[at]
     fewer = if last.job.runs_alone { 0 } else if last.is_under_way { most - 1 } else { most }
     job_stays_within(last)
-    prove busy_workers(rival[..at]) <= fewer
     earlier_jobs_stay_within(jobs, fewer, rival[..at])
     total_of_none(excesses(jobs, at), 0)
     total_of_none([], most)
     take_or_leave(excesses(jobs, at), most, last.job.excess())
     no_rival_picks_fewer(jobs, fewer, rival[..at], from)
     one_more_worker_picks_one_more(jobs, most, from, at)
-    prove rival[from..] == rival[..at][from..] + [last]
   }
 }
 

@@ -50,7 +50,6 @@ proof fn staged_jobs_add_up(jobs: [Job], most: Int, started: [Started]) {
   claim in_use(started)
     == net_of(jobs, started.size) + largest_total(excesses(jobs, started.size), most)
 
-  total_of_none([], most)
   if started.last() is some(last) {
     at = started.size - 1
     staged_jobs_add_up(jobs, workers_before(jobs, most, at), started[..at])
@@ -109,7 +108,8 @@ proof fn next_job_can_run(jobs: [Job], workers: Int, state: PoolState, next: Sta
   fresh = Started { ..next, done: 0, is_under_way: true }
   handed_out = PoolState { started: state.started + [fresh] }
   move_is_reached(jobs, workers, state, handed_out)
-  prove state.started + [next] == handed_out.started.with_item_at(state.started.size, next)
+
+  // The job then takes its steps while the others pause.
   move_is_reached(jobs, workers, handed_out, PoolState { started: state.started + [next] })
 }
 
@@ -172,8 +172,6 @@ proof fn staged_state_is_reached(jobs: [Job], workers: Int, most: Int, size: Int
     } by {
       staged_jobs_add_up(jobs, fewer, state.started)
       next_job_can_run(jobs, workers, state, next)
-      prove (state.started + [next])[..at] == state.started
-      prove is_staged(jobs, most, state.started + [next])
     }
   }
 }
@@ -209,8 +207,6 @@ internal proof fn worst_state_is_reached(jobs: [Job], workers: Int, size: Int) {
     } by {
       staged_jobs_add_up(jobs, most, state.started)
       next_job_can_run(jobs, workers, state, next)
-      prove (state.started + [next])[..at] == state.started
-      prove is_worst_state(jobs, workers - 1, state.started + [next])
     }
   }
 }

@@ -22,8 +22,6 @@ proof fn queue_extent_is_exact(entries: [Entry]) {
       extent_in_sequence(earlier),
       last.job.extent().repeated(last.count),
     )
-  } else {
-    extent_of_steps([])
   }
 }
 
@@ -90,7 +88,6 @@ proof fn worst_copy_is_found(
   copies_add_up(jobs, start, count, job)
   copies_join(excesses(jobs, start), job.excess(), earlier, count - earlier)
   total_of_none([], others)
-  prove level == level_with(jobs, others, start + earlier)
   one_copy_is_worst(jobs, others, start, count, job)
 }
 

@@ -35,12 +35,7 @@ proof fn earlier_ranks_are_ahead(groups: [Group], ranks: [Rank], order: [Rank], 
     wanted(groups, order[..done]) == count_ahead(groups, groups.size, rank.excess, rank.at)
   }
 
-  prove ranks.has(rank)
-  permutation_distinct(order, ranks, one => one.at)
-  prove every earlier in order[..done] { goes_before(earlier, rank) }
   prove wanted_ahead(groups, order[..done], rank) == wanted(groups, order[..done])
-  prove wanted_ahead(groups, order[done..], rank) == 0
-  prove wanted_ahead(groups, order, rank) == wanted_ahead(groups, ranks, rank)
   if rank.excess > 0 { ranks_count_ahead(groups, ranks, rank) }
 }
 
