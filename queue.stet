@@ -160,11 +160,10 @@ fn Queue.find_worst(self, workers: Workers) -> Worst {
   claim result.handed_out == first_highest(jobs, workers - 1, jobs.size)
   claim result.is_in(@entries)
 
-  var worst = Worst {}, handed_out = 0, net: i128 = 0, paused = Paused.new(workers - 1)
+  var worst = Worst {}, handed_out = 0, net = 0, paused = Paused.new(workers - 1)
   for at, entry in @entries {
     invariant handed_out == job_count(@entries[..at]) and 0 <= handed_out <= jobs.size
     invariant net == net_of(jobs, handed_out) and net == extent_in_sequence(@entries[..at]).max_net
-    invariant Int.min_value() <= net <= Int.max_value()
     invariant paused.workers == workers - 1 and paused.offered == excesses(jobs, handed_out)
     invariant worst.peak == highest(jobs, workers - 1, handed_out) and worst.is_in(@entries)
     invariant worst.handed_out == first_highest(jobs, workers - 1, handed_out)
@@ -182,13 +181,13 @@ fn Queue.find_worst(self, workers: Workers) -> Worst {
       earlier,
     )
     job = entry.job.bounds
-    peak = net + i128(earlier) * job.max_net + job.highest + paused.total_excess
+    peak = i128(earlier) * job.max_net + net + job.highest + paused.total_excess
     if peak > worst.peak {
       worst = Worst { peak, handed_out: handed_out + earlier + 1, entry: at, earlier }
     }
 
     handed_out += entry.count
-    net += i128(entry.count) * job.max_net
+    net += entry.count * job.max_net
     if not entry.runs_alone {
       paused.add(Group { count: entry.count - earlier, excess: entry.excess() })
     }
