@@ -136,7 +136,8 @@ pub proof fn same_steps_get_the_same_turns(a: [Task], b: [Task]) {
 
 pub proof fn one_worker_runs_the_jobs_in_sequence(queue: Queue) {
   spec work = in_sequence(queue.entries)
-  claim queue.worst_peak(1) == queue.exact_peak(1)
+  claim not queue.can_exceed(1, Int.max_value())
+  claim if queue.worst_peak(1) returns peak { peak == queue.exact_peak(1) }
   claim every run: Run {
     if work.has_run(run.changes) { peak_of(run.changes) <= queue.exact_peak(1) }
   }

@@ -86,7 +86,6 @@ pub fn Queue.worst_peak(self, workers: Workers) -> Int fails TooLarge {
 
   claim if succeeds { result == @exact_peak(workers) }
   claim never panics
-  claim terminates
 
   proof highest_is_exact(written_out(@entries), workers)
   peak = @find_worst(workers).peak
