@@ -30,3 +30,29 @@ END
 
 stet prove --thorough
 test "$(stet run src/main.stet)" = 1005
+
+# It can prove the same of a pool. A negative count, or fewer than one worker, panics.
+cat > src/main.stet <<'END'
+import local/usage { Count, Entry, Profile, Queue, Workers }
+
+fn is_safe(job: [Int], count: Count, workers: Workers) -> Bool {
+  claim never panics
+  claim terminates
+
+  Queue.of([Entry { job: Profile.of(job), count }]).is_safe(workers, 10)
+}
+
+fn main() {
+  [count, workers] = Env.args().filter_map(arg => arg.to_int()) else panic("give two numbers")
+  Console.print("{is_safe([5, -5], count, workers)}")
+}
+END
+
+stet prove --thorough
+stet build --dev -o pool
+test "$(./pool 3 2) $(./pool 3 3) $(./pool 0 1)" = "true false true"
+for arguments in "-1 1" "1 0"; do
+  if ./pool $arguments 2> panic.txt; then exit 1; fi
+  cat panic.txt
+  grep -q "doesn't meet its type's .where. clause" panic.txt
+done
