@@ -104,13 +104,20 @@ work.stet defines the ways that some work can run, and the claims about profiles
 - The best and worst peaks, and the least and most net, are exact: some way of running the work reaches each, and none goes outside them. That holds for any mix of steps, tasks side by side, sequence, choice and repetition.
 - Work is called safe exactly when no way of running it exceeds the capacity.
 - A call is refused exactly when its work is too large, as described above, and the reason that it gives is true.
-- Every call ends, with an answer or that refusal, unless its count is negative. No sum overflows, no index is out of range, and no recursion goes more than 200 calls deep.
+- Every call ends, with an answer or that refusal, unless it has a negative count or fewer than one worker. No sum overflows, no index is out of range, and no recursion goes more than 200 calls deep.
 - Both groupings of three profiles, or three tasks, in sequence give the same peaks and nets, or both are refused.
 - A repetition has the peaks and nets of its rounds written out.
 - The net change of a sequence, a repetition or tasks side by side is exactly the sum of the parts.
 - A task's peak, net and hills are those of its steps written out, however it was joined or repeated, and so are the turns that are suggested for it.
 - A suggested interleaving runs every step once, in its task's order, and reaches exactly the best peak. No interleaving has a lower one.
 - It never gives a task two turns in a row, and it runs the tasks' `hills` in the order that NOTES.md gives, ties included.
+
+pool.stet defines the ways that a pool can run, and the claims about queues are in those terms.
+- A pool's worst peak is exact: some timing and choice of alternatives reaches it, and none exceeds it.
+- A pool is called safe exactly when none exceeds the capacity. `most_workers` allows exactly the numbers of workers that are safe, so at "at most N", N are safe and N + 1 aren't.
+- The worst moment can happen on that many workers, and its amounts add up to exactly the worst peak. It lists its entries in queue order, and wins its ties as NOTES.md says.
+- One worker gives the worst peak of the jobs in sequence, and another worker never lowers it.
+- A queue's least and most net are the sums of its jobs'.
 
 ## Where the proofs stop
 - They don't limit time or memory, so `best_peak` can still be far too slow on the work described under Speed.
@@ -119,6 +126,7 @@ work.stet defines the ways that some work can run, and the claims about profiles
 
 ## What's only tested
 - That huge counts, and work with few tradeoffs, are answered quickly.
+- That a queue of 100,000 entries is answered quickly, and without finding a best peak.
 - The wording of a refusal.
 
-The tests also compare the package with separate models that try every choice and every interleaving, up to the largest amounts that fit. That a count isn't negative is checked at run time.
+The tests also compare the package with separate models that try every choice and every interleaving, up to the largest amounts that fit, and with one that tries every timing of a small pool. That a count isn't negative, and that a pool has a worker, are checked at run time.
