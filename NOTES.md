@@ -27,15 +27,14 @@ None.
 - Two hills tie if both end below their start and have the same climb, or neither does and they have the same descent. Only then does the list's order count, and the earlier task's hill goes first.
 - A task's hills are already in that order, with no ties, and none of them could be cut into two that are. That leaves one way to divide its steps.
 - Some valleys are kept though a pause there never helps: [5, -5, 4, -4] is two hills, and [4, -4, 5, -5] is one.
-- `best_peak` is always exact, and never gives up, however long it takes.
+- `best_peak` never gives up or guesses, however long it takes.
 
 ## Other rules of a pool
-- Jobs are handed out in queue order, each to a free worker. So the latest job, even if it has ended, leaves room for only `workers - 1` earlier ones to be under way.
-- A job is under way from when it's handed out until it ends, and its worker may pause for any time, even before the first step. What it hasn't released stays in use.
+- A job needs a free worker when it's handed out. So the latest job, even if it has ended, leaves room for only `workers - 1` earlier ones to be under way.
+- A job is under way from when it's handed out until it ends, even while its worker pauses before the first step.
 - Each copy of a job chooses its alternatives afresh. An entry with no copies has no effect, even if it runs alone.
 - A job that runs alone is handed out only when every earlier job has ended, and nothing more is handed out until it ends. That applies to each of its copies.
 - Of the moments that reach the worst peak, the worst moment has the fewest jobs handed out, then the fewest under way, and then those under way earliest in the queue. So a job whose worst peak is its most net, such as [5], is never listed as under way.
-- A queue is refused when it's made if its jobs in sequence would be, or if it has more than 2^63 - 1 jobs. If both are true, it may give either reason.
-- After that, only a worst peak above 2^63 - 1 is refused, along with its moment, however low the use can go. Such a peak isn't safe in any capacity.
-- A negative count, or fewer than one worker, panics.
-- Copies and workers are never written out, and no question about a queue looks for a best peak. With 100,000 entries, each takes a few seconds at most.
+- A queue that's too large both in its amounts and in its number of jobs may be refused for either reason.
+- Once a queue is made, only a worst peak above 2^63 - 1 is refused, however low the use can go. Its reason is `:amount`, and it isn't safe in any capacity.
+- With 100,000 entries, whatever their counts and order, each question takes a few seconds at most.
