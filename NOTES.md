@@ -1,7 +1,7 @@
 # Notes
 
 ## Open questions
-None.
+- Should an urgent task go first even when that raises the peak? With [10, -10]; [5] and task 1 urgent, going first uses 15, but the best peak has to stay 10 (rule 11). That would break rule 4 and SPEC.md, which the ticket doesn't change, and whoever had set aside 10 would run out. So for now, on just those inputs, the turns are the same as with no urgent task. To let it always go first, rule 4 would have to change, and a plan would need to report its own peak.
 
 ## Rules that must always hold
 1. Work is called safe only when even its worst peak fits, whichever alternatives are taken and however its tasks interleave.
@@ -14,6 +14,7 @@ None.
 8. A pool is called safe only when no timing and no choice of alternatives exceeds the capacity. At "at most N", N workers are safe and N + 1 aren't.
 9. A pool's worst moment can really happen on that many workers, and its amounts add up to exactly the worst peak.
 10. One worker gives the worst peak of a queue's jobs in sequence, and another worker never lowers it.
+11. Naming an urgent task never changes the profile's peaks or nets.
 
 ## Other rules
 - A task may release more than it has taken, since a later part has to be able to release what an earlier part took. Use is counted from the start of the work, and may go below zero.
@@ -23,7 +24,9 @@ None.
 - Work that's repeated zero times does nothing.
 - Each part has to fit in an Int when it's made, even if it's later repeated zero times.
 - A suggested interleaving never gives a task two turns in a row, or an empty turn.
-- A suggested interleaving runs a whole hill at a time. Hills that end below their start go first, the smallest climb (`peak`) first. The others follow, the longest descent (`peak - net`) first. So [5, -5] runs before [1, -1] wherever it's listed, though either order has the same peak.
+- An urgent task runs first, in one turn, whenever an interleaving with the best peak can start that way. The others follow in the order that they'd get without it, and keep their numbers. If it has no steps, it gets no turn.
+- An urgent position that isn't in the list panics, even if the work is also too large.
+- Apart from an urgent task that goes first, a suggested interleaving runs a whole hill at a time. Hills that end below their start go first, the smallest climb (`peak`) first. The others follow, the longest descent (`peak - net`) first. So [5, -5] runs before [1, -1] wherever it's listed, though either order has the same peak.
 - Two hills tie if both end below their start and have the same climb, or neither does and they have the same descent. Only then does the list's order count, and the earlier task's hill goes first.
 - A task's hills are already in that order, with no ties, and none of them could be cut into two that are. That leaves one way to divide its steps.
 - Some valleys are kept though a pause there never helps: [5, -5, 4, -4] is two hills, and [4, -4, 5, -5] is one.
