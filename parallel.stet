@@ -5,7 +5,7 @@ import ./extent { Extent }
 import ./hill { Hill, hill_in_outline, outline_prefix, outlines, ranks_rise, steps_in }
 import ./interleaving {
   Schedule, Turn, extremes_are_reached, in_use, is_interleaving, keeps_order, level_at,
-  levels_add_up, nets_add_up, none_is_overtaken, peaks_add_up, push_turn, replay,
+  levels_add_up, move_to_front, nets_add_up, none_is_overtaken, peaks_add_up, push_turn, replay,
   runs_hills_in_order, steps_done, takes_longest_turns, valleys_add_up,
 }
 import ./profile { Profile }
@@ -23,17 +23,19 @@ pub data SideBySide {
 }
 
 // Finds the worst peak of some tasks that run at the same time, and an interleaving with the
-// lowest.
-pub fn SideBySide.of(tasks: [Task]) -> SideBySide fails TooLarge {
+// lowest. The task at the position `urgent` runs first, in one turn, unless that would take the
+// interleaving above the lowest peak. Then the turns are the same as with no urgent task.
+pub fn SideBySide.of(tasks: [Task], urgent: Int? = none) -> SideBySide fails TooLarge {
+  require if urgent is some(position) { 0 <= position < tasks.size }
   claim if total_span(tasks) > Int.max_value() { fails :amount } else { succeeds }
   spec whole = Work.side_by_side(tasks)
   claim if whole.fits() { succeeds and result.profile.work == whole } else { fails :amount }
   claim never panics
-  claim if succeeds { is_interleaving(tasks, result.turns) }
   claim if succeeds {
-    runs_hills_in_order(tasks, result.turns) and takes_longest_turns(result.turns)
+    is_interleaving(tasks, result.turns) and takes_longest_turns(result.turns)
   }
 
+  claim if succeeds and urgent is none { runs_hills_in_order(tasks, result.turns) }
   claim if succeeds {
     peak_of(replay(tasks, result.turns)) == result.profile.best_peak()
   }
@@ -66,7 +68,7 @@ pub fn SideBySide.of(tasks: [Task]) -> SideBySide fails TooLarge {
 
   proof extent_of_tasks(tasks)
   bounds = bounds_together(tasks)
-  (turns, best_peak) = take_turns(tasks, hills_by_rank(tasks))
+  (turns, best_peak, others_peak) = take_turns(tasks, hills_by_rank(tasks), urgent)
   prove every order: Schedule {
     if is_interleaving(tasks, order.turns) {
       peak_of(replay(tasks, order.turns)) <= bounds.highest
@@ -77,7 +79,17 @@ pub fn SideBySide.of(tasks: [Task]) -> SideBySide fails TooLarge {
   }
 
   proof need_of_tasks(tasks, Schedule { turns })
-  SideBySide { profile: Profile.with_fixed_net(bounds, best_peak, proof_only(whole)), turns }
+  profile = Profile.with_fixed_net(bounds, best_peak, proof_only(whole))
+  if urgent is some(position) and can_go_first(tasks[position], others_peak, best_peak) {
+    return SideBySide { profile, turns: move_to_front(tasks, turns, position) }
+  }
+
+  SideBySide { profile, turns }
+}
+
+// Whether the task stays within the best peak, and so do the others on top of what it leaves.
+fn can_go_first(task: Task, others_peak: Int, best_peak: Int) -> Bool {
+  task.peak() <= best_peak and i128(task.net()) + others_peak <= best_peak
 }
 
 // The distance from every task being at its lowest to every task being at its highest.
@@ -121,8 +133,9 @@ fn hills_by_rank(tasks: [Task]) -> List<Entry> {
 
 data Progress { hills: Size = 0, steps: Int = 0 }
 
-// Runs the hills in the queue's order, and returns the turns and their peak.
-fn take_turns(tasks: [Task], queue: [Entry]) -> (List<Turn>, Int) {
+// Runs the hills in the queue's order. Returns the turns, their peak, and the peak that they'd have
+// without the urgent task, which is found here because a second pass over the hills would be slow.
+fn take_turns(tasks: [Task], queue: [Entry], urgent: Int?) -> (List<Turn>, Int, Int) {
   proved require has_every_hill(queue, tasks), is_by_rank(queue, tasks), has_ties_by_task(queue)
   proved require total_extent(tasks).fits()
   claim is_interleaving(tasks, result.0) and result.1 == peak_of(replay(tasks, result.0))
@@ -130,6 +143,7 @@ fn take_turns(tasks: [Task], queue: [Entry]) -> (List<Turn>, Int) {
   claim runs_hills_in_order(tasks, result.0) and takes_longest_turns(result.0)
 
   var progress = List.filled(tasks.size, Progress {}), turns = List<Turn>(), level = 0, peak = 0
+  var others_level = 0, others_peak = 0
   for at, entry in queue {
     invariant follows(tasks, queue[..at], turns)
     invariant every task in 0..tasks.size {
@@ -158,11 +172,15 @@ fn take_turns(tasks: [Task], queue: [Entry]) -> (List<Turn>, Int) {
     progress[entry.task] = Progress { hills: done.hills + 1, steps: turn.to }
     peak = max(peak, level + hill.peak)
     level += hill.net
+    if urgent != entry.task {
+      others_peak = max(others_peak, others_level + hill.peak)
+      others_level += hill.net
+    }
   }
 
   prove every task in tasks { steps_in(task.hills, task.hills.size) == task.step_count } by {
     outline_prefix(task.hills, task.changes, 0)
   }
 
-  (turns, peak)
+  (turns, peak, others_peak)
 }

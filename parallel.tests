@@ -88,6 +88,87 @@ test "tasks are refused if their valleys together are too deep" {
   expect SideBySide.of([deep, Task.of([-2, 2])]) fails :amount
 }
 
+fn plan_of(scripts: [List<Int>], urgent: Int?) -> SideBySide {
+  SideBySide.of(scripts.map(script => Task.of(script)), urgent)
+}
+
+fn SideBySide.turns_text(self) -> Text {
+  @turns.map(turn => "{turn.task}: {turn.from}..{turn.to}").join(", ")
+}
+
+fn SideBySide.has_totals(self, best: Int, worst: Int, net: Int) -> Bool {
+  (@profile.best_peak(), @profile.worst_peak(), @profile.min_net(), @profile.max_net())
+    == (best, worst, net, net)
+}
+
+test "an urgent task goes first, where it would have gone last" {
+  scripts: List<List<Int>> = [[500, -500], [300, -300], [20, -20]]
+  plan = plan_of(scripts, urgent: 2)
+  expect plan.turns_text() == "2: 0..2, 0: 0..2, 1: 0..2"
+  expect plan.has_totals(best: 500, worst: 820, net: 0)
+  expect order_of(scripts) == [0, 1, 2]
+}
+
+test "an urgent task runs all of its hills in one turn" {
+  plan = plan_of([[6, -6], [9, -9, 4, -4]], urgent: 1)
+  expect plan.turns_text() == "1: 0..4, 0: 0..2"
+  expect plan.has_totals(best: 9, worst: 15, net: 0)
+}
+
+test "turns that only the urgent task kept apart are joined" {
+  plan = plan_of([[8, -8], [10, -9, 6]], urgent: 0)
+  expect plan.turns_text() == "0: 0..2, 1: 0..3"
+  expect plan.has_totals(best: 10, worst: 18, net: 7)
+}
+
+test "the other tasks still interleave after an urgent one" {
+  plan = plan_of([[8, -6], [10, -9, 6], [3, -3]], urgent: 2)
+  expect plan.turns_text() == "2: 0..2, 1: 0..2, 0: 0..2, 1: 2..3"
+  expect plan.has_totals(best: 10, worst: 21, net: 9)
+}
+
+test "an urgent task may leave something in use" {
+  plan = plan_of([[2, -2], [4], [3]], urgent: 2)
+  expect plan.turns_text() == "2: 0..1, 0: 0..2, 1: 0..1"
+  expect plan.has_totals(best: 7, worst: 9, net: 7)
+}
+
+test "a hugely repeated urgent task isn't written out" {
+  ticks = Task.of([1, -1]).repeated(1_000_000_000_000_000_000)
+  plan = SideBySide.of([Task.of([7, -7]), ticks], urgent: 1)
+  expect plan.turns_text() == "1: 0..2000000000000000000, 0: 0..2"
+  expect plan.has_totals(best: 7, worst: 8, net: 0)
+}
+
+test "an urgent task with no steps gets no turn" {
+  plan = plan_of([[1, -1], [], [5, -5]], urgent: 1)
+  expect plan.turns_text() == "2: 0..2, 0: 0..2"
+  expect plan.has_totals(best: 5, worst: 6, net: 0)
+}
+
+test "work with an urgent task is still refused if it's too large" {
+  huge = Task.of([1 << 62, -(1 << 62)])
+  expect SideBySide.of([huge, huge], urgent: 0) fails :amount
+}
+
+test "an urgent task keeps its usual place if what it leaves in use would raise the peak" {
+  plan = plan_of([[10, -10], [5]], urgent: 1)
+  expect plan.turns_text() == "0: 0..2, 1: 0..1"
+  expect plan.has_totals(best: 10, worst: 15, net: 5)
+}
+
+test "an urgent task keeps its usual place if it needs what another releases" {
+  plan = plan_of([[-1], [5, -5]], urgent: 1)
+  expect plan.turns_text() == "0: 0..1, 1: 0..2"
+  expect plan.has_totals(best: 4, worst: 5, net: -1)
+}
+
+test "an urgent task still pauses if one turn would raise the peak" {
+  plan = plan_of([[8, -6], [10, -9, 6]], urgent: 1)
+  expect plan.turns_text() == "1: 0..2, 0: 0..2, 1: 2..3"
+  expect plan.has_totals(best: 10, worst: 18, net: 9)
+}
+
 test "the peaks are the extremes over every interleaving" (seed: u64) {
   var rng = random.new(seed), scripts = List<List<Int>>()
   reach = 1 + rng.below(20)
