@@ -204,11 +204,32 @@ fn model_span(script: [Int]) -> Int {
 fn expect_exact(scripts: [List<Int>]) {
   tasks = scripts.map(script => Task.of(script))
   plan = SideBySide.of(tasks)
-  expect plan.turns.flat_map(turn => List.filled(turn.to - turn.from, turn.task))
-    == owners_by_rule(tasks)
+  expect plan.owners() == owners_by_rule(tasks)
 
   var known = Map<List<Int>, Peaks>()
   peaks = search(scripts, List.filled(scripts.size, 0), 0, edit known)
+  expect_best(scripts, plan, peaks)
+
+  for urgent, script in scripts {
+    hurried = SideBySide.of(tasks, urgent)
+    expect_best(scripts, hurried, peaks)
+
+    // It has to go first if any way of running the others after it has the best peak.
+    var done = List.filled(scripts.size, 0)
+    done[urgent] = script.size
+    fits_first = (every steps in 0..=script.size { script[..steps].sum() <= peaks.best })
+      and search(scripts, done, script.sum(), edit known).best <= peaks.best
+    expect hurried.owners()
+      == if fits_first { owners_if_first(tasks, urgent) } else { plan.owners() }
+  }
+}
+
+// The task that takes each step.
+fn SideBySide.owners(self) -> List<Size> {
+  @turns.flat_map(turn => List.filled(turn.to - turn.from, turn.task))
+}
+
+fn expect_best(scripts: [List<Int>], plan: SideBySide, peaks: Peaks) {
   expect plan.profile.best_peak() == peaks.best and plan.profile.worst_peak() == peaks.worst
 
   var done = List.filled(scripts.size, 0), level = 0, peak = 0
@@ -266,4 +287,11 @@ fn owners_by_rule(tasks: [Task]) -> List<Size> {
     (_, _, owner) = candidates.min() else return owners
     owners.grow_by(waiting[owner].remove(0).step_count, owner)
   }
+}
+
+// The model of an urgent task that goes first. The others run as if it weren't in the list.
+fn owners_if_first(tasks: [Task], urgent: Size) -> List<Size> {
+  others = owners_by_rule(tasks[..urgent] + tasks[urgent + 1..])
+  List.filled(tasks[urgent].step_count, urgent)
+    + others.map(owner => Size(if owner < urgent { owner } else { owner + 1 }))
 }
