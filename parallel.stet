@@ -23,19 +23,17 @@ pub data SideBySide {
 }
 
 // Finds the worst peak of some tasks that run at the same time, and an interleaving with the
-// lowest. The task at the position `urgent` runs first, in one turn, unless that would take the
-// interleaving above the lowest peak. Then the turns are the same as with no urgent task.
-pub fn SideBySide.of(tasks: [Task], urgent: Int? = none) -> SideBySide fails TooLarge {
-  require if urgent is some(position) { 0 <= position < tasks.size }
+// lowest.
+pub fn SideBySide.of(tasks: [Task]) -> SideBySide fails TooLarge {
   claim if total_span(tasks) > Int.max_value() { fails :amount } else { succeeds }
   spec whole = Work.side_by_side(tasks)
   claim if whole.fits() { succeeds and result.profile.work == whole } else { fails :amount }
   claim never panics
+  claim if succeeds { is_interleaving(tasks, result.turns) }
   claim if succeeds {
-    is_interleaving(tasks, result.turns) and takes_longest_turns(result.turns)
+    runs_hills_in_order(tasks, result.turns) and takes_longest_turns(result.turns)
   }
 
-  claim if succeeds and urgent is none { runs_hills_in_order(tasks, result.turns) }
   claim if succeeds {
     peak_of(replay(tasks, result.turns)) == result.profile.best_peak()
   }
@@ -68,7 +66,7 @@ pub fn SideBySide.of(tasks: [Task], urgent: Int? = none) -> SideBySide fails Too
 
   proof extent_of_tasks(tasks)
   bounds = bounds_together(tasks)
-  (turns, best_peak, others_peak) = take_turns(tasks, hills_by_rank(tasks), urgent)
+  (turns, best_peak, _) = take_turns(tasks, hills_by_rank(tasks), urgent: none)
   prove every order: Schedule {
     if is_interleaving(tasks, order.turns) {
       peak_of(replay(tasks, order.turns)) <= bounds.highest
@@ -79,12 +77,23 @@ pub fn SideBySide.of(tasks: [Task], urgent: Int? = none) -> SideBySide fails Too
   }
 
   proof need_of_tasks(tasks, Schedule { turns })
+  SideBySide { profile: Profile.with_fixed_net(bounds, best_peak, proof_only(whole)), turns }
+}
+
+// The same, but the task at the position `urgent` runs first, in one turn. If that would go above
+// the best peak, the turns are the same as with no urgent task.
+pub fn SideBySide.with_urgent(tasks: [Task], urgent: Int) -> SideBySide fails TooLarge {
+  require 0 <= urgent < tasks.size
+
+  spec whole = Work.side_by_side(tasks)
+  bounds = bounds_together(tasks)
+  (turns, best_peak, others_peak) = take_turns(tasks, hills_by_rank(tasks), urgent)
   profile = Profile.with_fixed_net(bounds, best_peak, proof_only(whole))
-  if urgent is some(position) and can_go_first(tasks[position], others_peak, best_peak) {
-    return SideBySide { profile, turns: move_to_front(tasks, turns, position) }
+  if not can_go_first(tasks[urgent], others_peak, best_peak) {
+    return SideBySide { profile, turns }
   }
 
-  SideBySide { profile, turns }
+  SideBySide { profile, turns: move_to_front(tasks, turns, urgent) }
 }
 
 // Whether the task stays within the best peak, and so do the others on top of what it leaves.

@@ -88,8 +88,13 @@ test "tasks are refused if their valleys together are too deep" {
   expect SideBySide.of([deep, Task.of([-2, 2])]) fails :amount
 }
 
-fn plan_of(scripts: [List<Int>], urgent: Int?) -> SideBySide {
-  SideBySide.of(scripts.map(script => Task.of(script)), urgent)
+test "a program can store the call, and give it just the tasks" {
+  interleave = SideBySide.of
+  expect interleave([Task.of([1, -1])]).turns == [Turn { task: 0, from: 0, to: 2 }]
+}
+
+fn plan_of(scripts: [List<Int>], urgent: Int) -> SideBySide {
+  SideBySide.with_urgent(scripts.map(script => Task.of(script)), urgent)
 }
 
 fn SideBySide.turns_text(self) -> Text {
@@ -135,7 +140,7 @@ test "an urgent task may leave something in use" {
 
 test "a hugely repeated urgent task isn't written out" {
   ticks = Task.of([1, -1]).repeated(1_000_000_000_000_000_000)
-  plan = SideBySide.of([Task.of([7, -7]), ticks], urgent: 1)
+  plan = SideBySide.with_urgent([Task.of([7, -7]), ticks], urgent: 1)
   expect plan.turns_text() == "1: 0..2000000000000000000, 0: 0..2"
   expect plan.has_totals(best: 7, worst: 8, net: 0)
 }
@@ -148,7 +153,7 @@ test "an urgent task with no steps gets no turn" {
 
 test "work with an urgent task is still refused if it's too large" {
   huge = Task.of([1 << 62, -(1 << 62)])
-  expect SideBySide.of([huge, huge], urgent: 0) fails :amount
+  expect SideBySide.with_urgent([huge, huge], urgent: 0) fails :amount
 }
 
 test "an urgent task keeps its usual place if what it leaves in use would raise the peak" {
@@ -211,7 +216,7 @@ fn expect_exact(scripts: [List<Int>]) {
   expect_best(scripts, plan, peaks)
 
   for urgent, script in scripts {
-    hurried = SideBySide.of(tasks, urgent)
+    hurried = SideBySide.with_urgent(tasks, urgent)
     expect_best(scripts, hurried, peaks)
 
     // It has to go first if any way of running the others after it has the best peak.
