@@ -26,6 +26,13 @@ fn main() {
     SideBySide.of(steps.chunks(10).map(chunk => Task.of(chunk))).profile.best_peak()
   })
 
+  // This task only releases, so it can always go first.
+  time("the same, and an urgent one", () => {
+    var tasks = steps.chunks(10).map(chunk => Task.of(chunk))
+    tasks.push(Task.of([-1]))
+    SideBySide.with_urgent(tasks, urgent: tasks.size - 1).profile.best_peak()
+  })
+
   time("10 tasks of 500,000 hills", () => {
     SideBySide.of(List.filled(10, Task.of(swings(1_000_000)))).profile.best_peak()
   })
