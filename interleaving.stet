@@ -7,7 +7,7 @@ import ./run {
 }
 import ./task { Task }
 
-part proofs/extreme_levels, proofs/interleaving
+part proofs/extreme_levels, proofs/interleaving, proofs/moving
 
 // Run the steps `from..to` of the task at this position in the list, while the others wait.
 pub data Turn { task: Size, from: Int, to: Int }
@@ -15,6 +15,7 @@ pub data Turn { task: Size, from: Int, to: Int }
 // Adds a turn, or lengthens the last one if it's the same task's.
 internal fn push_turn(edit turns: List<Turn>, turn: Turn, tasks: ProofOnly<List<Task>>) {
   proved require keeps_order(tasks, turns), resumes(tasks, turns, turn)
+  claim turns == with_turn(old turns, turn)
   claim keeps_order(tasks, turns)
   claim replay(tasks, turns)
     == replay(tasks, old turns) + tasks[turn.task].changes[turn.from..turn.to]
@@ -37,12 +38,17 @@ internal fn push_turn(edit turns: List<Turn>, turn: Turn, tasks: ProofOnly<List<
 // Runs all of one task first, and leaves the other tasks' steps in their order.
 internal fn move_to_front(tasks: [Task], turns: [Turn], task: Size) -> List<Turn> {
   proved require keeps_order(tasks, turns), task < tasks.size
+  claim result == all_at_once(tasks, task) + without_task(turns, task)
 
   var moved = List<Turn>()
   moved.reserve(turns.size)
   step_count = tasks[task].step_count
   if step_count > 0 { moved.push(Turn { task, from: 0, to: step_count }) }
-  for turn in turns {
+  for at, turn in turns {
+    invariant moved == all_at_once(tasks, task) + without_task(turns[..at], task)
+
+    proof prefix_keeps_order(tasks, turns, at + 1)
+    proof moving_keeps_order(tasks, turns[..at], task)
     if turn.task != task { push_turn(edit moved, turn, proof_only(tasks)) }
   }
 
@@ -82,6 +88,34 @@ pub spec fn replay(tasks: [Task], turns: [Turn]) -> [Int] {
 
   last = turns.last() else return []
   replay(tasks, turns[..turns.size - 1]) + tasks[last.task].changes[last.from..last.to]
+}
+
+// The turn that runs all of a task, unless it has no steps.
+pub spec fn all_at_once(tasks: [Task], task: Size) -> [Turn] {
+  require task < tasks.size
+
+  if tasks[task].step_count == 0 {
+    []
+  } else {
+    [Turn { task, from: 0, to: tasks[task].step_count }]
+  }
+}
+
+// The other tasks' turns, joined where only this task came between two of the same task's.
+pub spec fn without_task(turns: [Turn], task: Int?) -> [Turn] {
+  claim every turn in result { task != turn.task }
+
+  last = turns.last() else return []
+  earlier = without_task(turns[..turns.size - 1], task)
+  if task == last.task { earlier } else { with_turn(earlier, last) }
+}
+
+pub spec fn with_turn(turns: [Turn], turn: Turn) -> [Turn] {
+  if turns.last() is some(last) and last.task == turn.task {
+    turns[..turns.size - 1] + [Turn { ..last, to: turn.to }]
+  } else {
+    turns + [turn]
+  }
 }
 
 // Whether no task has two turns in a row.

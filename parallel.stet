@@ -5,8 +5,9 @@ import ./extent { Extent }
 import ./hill { Hill, hill_in_outline, outline_prefix, outlines, ranks_rise, steps_in }
 import ./interleaving {
   Schedule, Turn, extremes_are_reached, in_use, is_interleaving, keeps_order, level_at,
-  levels_add_up, move_to_front, nets_add_up, none_is_overtaken, peaks_add_up, push_turn, replay,
-  runs_hills_in_order, steps_done, takes_longest_turns, valleys_add_up,
+  levels_add_up, move_to_front, all_at_once, without_task, moving_keeps_order, others_take_a_turn,
+  nets_add_up, none_is_overtaken, peaks_add_up, push_turn, replay, runs_hills_in_order, steps_done,
+  takes_longest_turns, valleys_add_up,
 }
 import ./profile { Profile }
 import ./run { peak_of, peak_of_joined, span_of, valley_of }
@@ -86,8 +87,25 @@ pub fn SideBySide.with_urgent(tasks: [Task], urgent: Int) -> SideBySide fails To
   require 0 <= urgent < tasks.size
 
   spec whole = Work.side_by_side(tasks)
+  claim if total_span(tasks) > Int.max_value() { fails :amount } else { succeeds }
+  claim if whole.fits() { succeeds and result.profile.work == whole } else { fails :amount }
+  claim never panics
+  claim if succeeds {
+    is_interleaving(tasks, result.turns) and takes_longest_turns(result.turns)
+  }
+
+  claim if succeeds {
+    peak_of(replay(tasks, result.turns)) == result.profile.best_peak()
+  }
+
+  proof extent_of_tasks(tasks)
   bounds = bounds_together(tasks)
   (turns, best_peak, others_peak) = take_turns(tasks, hills_by_rank(tasks), urgent)
+  proof need_of_tasks(tasks, Schedule { turns })
+  proof moving_keeps_order(tasks, turns, urgent)
+  proof peak_of_joined(tasks[urgent].changes, replay(tasks, without_task(turns, urgent)))
+  spec moved = Schedule { turns: all_at_once(tasks, urgent) + without_task(turns, urgent) }
+  prove is_interleaving(tasks, moved.turns) and peak_of(replay(tasks, moved.turns)) >= best_peak
   profile = Profile.with_fixed_net(bounds, best_peak, proof_only(whole))
   if not can_go_first(tasks[urgent], others_peak, best_peak) {
     return SideBySide { profile, turns }
@@ -150,6 +168,8 @@ fn take_turns(tasks: [Task], queue: [Entry], urgent: Int?) -> (List<Turn>, Int, 
   claim is_interleaving(tasks, result.0) and result.1 == peak_of(replay(tasks, result.0))
   claim is_unavoidable(tasks, result.1)
   claim runs_hills_in_order(tasks, result.0) and takes_longest_turns(result.0)
+  claim keeps_order(tasks, without_task(result.0, urgent))
+    and result.2 == peak_of(replay(tasks, without_task(result.0, urgent)))
 
   var progress = List.filled(tasks.size, Progress {}), turns = List<Turn>(), level = 0, peak = 0
   var others_level = 0, others_peak = 0
@@ -162,6 +182,9 @@ fn take_turns(tasks: [Task], queue: [Entry], urgent: Int?) -> (List<Turn>, Int, 
 
     invariant level == replay(tasks, turns).sum() and peak == peak_of(replay(tasks, turns))
     invariant runs_hills_in_order(tasks, turns) and takes_longest_turns(turns)
+    invariant keeps_order(tasks, without_task(turns, urgent))
+    invariant others_level == replay(tasks, without_task(turns, urgent)).sum()
+    invariant others_peak == peak_of(replay(tasks, without_task(turns, urgent)))
 
     // Every interleaving goes at least this high. proofs/lowest_peak.stet says why.
     invariant is_unavoidable(tasks, peak)
@@ -178,6 +201,13 @@ fn take_turns(tasks: [Task], queue: [Entry], urgent: Int?) -> (List<Turn>, Int, 
     proof queue_lets_none_overtake(tasks, queue, at, turns)
     proof peaks_add_up(tasks, turns)
     proof valleys_add_up(tasks, turns)
+    proof {
+      others_take_a_turn(tasks, before, turn, urgent)
+      peak_of_joined(replay(tasks, without_task(before, urgent)), task.changes[turn.from..turn.to])
+      peaks_add_up(tasks, without_task(turns, urgent))
+      valleys_add_up(tasks, without_task(turns, urgent))
+    }
+
     progress[entry.task] = Progress { hills: done.hills + 1, steps: turn.to }
     peak = max(peak, level + hill.peak)
     level += hill.net
