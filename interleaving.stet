@@ -1,13 +1,13 @@
 // What an interleaving is, and what happens when one is run.
 
-import ./hill { Hill, steps_in }
+import ./hill { Hill, outline_prefix, steps_in }
 import ./run {
   peak_is_highest_level, peak_of, peak_of_joined, valley_is_lowest_level, valley_of,
   valley_of_joined,
 }
 import ./task { Task }
 
-part proofs/extreme_levels, proofs/interleaving, proofs/moving
+part proofs/extreme_levels, proofs/interleaving, proofs/moving, proofs/one_order
 
 // Run the steps `from..to` of the task at this position in the list, while the others wait.
 pub data Turn { task: Size, from: Int, to: Int }
@@ -90,6 +90,11 @@ pub spec fn replay(tasks: [Task], turns: [Turn]) -> [Int] {
   replay(tasks, turns[..turns.size - 1]) + tasks[last.task].changes[last.from..last.to]
 }
 
+// Whether the turns are an interleaving with exactly this peak.
+pub spec fn has_peak(tasks: [Task], turns: [Turn], peak: Int) -> Bool {
+  is_interleaving(tasks, turns) and peak_of(replay(tasks, turns)) == peak
+}
+
 // The turn that runs all of a task, unless it has no steps.
 pub spec fn all_at_once(tasks: [Task], task: Size) -> [Turn] {
   require task < tasks.size
@@ -116,6 +121,11 @@ pub spec fn with_turn(turns: [Turn], turn: Turn) -> [Turn] {
   } else {
     turns + [turn]
   }
+}
+
+// Whether these are the turns that the tasks get when none of them is urgent.
+pub spec fn is_usual_order(tasks: [Task], turns: [Turn]) -> Bool {
+  is_interleaving(tasks, turns) and runs_hills_in_order(tasks, turns) and takes_longest_turns(turns)
 }
 
 // Whether no task has two turns in a row.

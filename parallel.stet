@@ -4,10 +4,11 @@ import ./bounds { Bounds, TooLarge }
 import ./extent { Extent }
 import ./hill { Hill, hill_in_outline, outline_prefix, outlines, ranks_rise, steps_in }
 import ./interleaving {
-  Schedule, Turn, extremes_are_reached, in_use, is_interleaving, keeps_order, level_at,
-  levels_add_up, move_to_front, all_at_once, without_task, moving_keeps_order, others_take_a_turn,
-  nets_add_up, none_is_overtaken, peaks_add_up, push_turn, replay, runs_hills_in_order, steps_done,
-  takes_longest_turns, valleys_add_up,
+  Schedule, Turn, extremes_are_reached, has_peak, in_use, is_interleaving, is_usual_order,
+  orders_are_the_same, keeps_order, level_at, levels_add_up, move_to_front, all_at_once,
+  without_task, moving_keeps_order, others_take_a_turn, nets_add_up, none_is_overtaken,
+  peaks_add_up, push_turn, replay, runs_hills_in_order, steps_done, takes_longest_turns,
+  valleys_add_up,
 }
 import ./profile { Profile }
 import ./run { peak_of, peak_of_joined, span_of, valley_of }
@@ -98,6 +99,16 @@ pub fn SideBySide.with_urgent(tasks: [Task], urgent: Int) -> SideBySide fails To
     peak_of(replay(tasks, result.turns)) == result.profile.best_peak()
   }
 
+  claim if succeeds {
+    every usual: Schedule {
+      if is_usual_order(tasks, usual.turns) {
+        best_peak = peak_of(replay(tasks, usual.turns))
+        moved = all_at_once(tasks, urgent) + without_task(usual.turns, urgent)
+        result.turns == if has_peak(tasks, moved, best_peak) { moved } else { usual.turns }
+      }
+    }
+  }
+
   proof extent_of_tasks(tasks)
   bounds = bounds_together(tasks)
   (turns, best_peak, others_peak) = take_turns(tasks, hills_by_rank(tasks), urgent)
@@ -106,6 +117,12 @@ pub fn SideBySide.with_urgent(tasks: [Task], urgent: Int) -> SideBySide fails To
   proof peak_of_joined(tasks[urgent].changes, replay(tasks, without_task(turns, urgent)))
   spec moved = Schedule { turns: all_at_once(tasks, urgent) + without_task(turns, urgent) }
   prove is_interleaving(tasks, moved.turns) and peak_of(replay(tasks, moved.turns)) >= best_peak
+  prove every usual: Schedule {
+    if is_usual_order(tasks, usual.turns) { usual.turns == turns }
+  } by {
+    orders_are_the_same(tasks, usual.turns, turns)
+  }
+
   profile = Profile.with_fixed_net(bounds, best_peak, proof_only(whole))
   if not can_go_first(tasks[urgent], others_peak, best_peak) {
     return SideBySide { profile, turns }

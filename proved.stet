@@ -4,6 +4,7 @@ import ./bounds { Count }
 import ./extent { repeats_split }
 import ./frontier { Spare }
 import ./hill { outlines_are_the_same }
+import ./interleaving { Schedule, all_at_once, is_usual_order }
 import ./parallel { SideBySide }
 import ./profile { Profile }
 import ./queue { Queue, Workers, in_sequence, one_worker_is_a_sequence, peak_rises_with_workers }
@@ -132,6 +133,28 @@ pub proof fn same_steps_get_the_same_turns(a: [Task], b: [Task]) {
   }
 
   prove identical(a, b)
+}
+
+// Either the tasks are refused both ways, or the profiles report the same.
+pub fn urgent_task_keeps_the_profile(tasks: [Task], urgent: Size) -> Bool {
+  require urgent < tasks.size
+  claim result
+
+  left = (some(SideBySide.with_urgent(tasks, urgent).profile)) catch _ { none }
+  right = (some(SideBySide.of(tasks).profile)) catch _ { none }
+  report_the_same(left, right)
+}
+
+pub proof fn urgent_task_goes_first_or_changes_nothing(tasks: [Task], urgent: Size) {
+  require urgent < tasks.size
+  claim if SideBySide.with_urgent(tasks, urgent) returns plan
+      and SideBySide.of(tasks) returns usual {
+    all_at_once(tasks, urgent).is_prefix_of(plan.turns) or plan.turns == usual.turns
+  }
+
+  if SideBySide.of(tasks) returns usual {
+    prove is_usual_order(tasks, Schedule { turns: usual.turns }.turns)
+  }
 }
 
 pub proof fn one_worker_runs_the_jobs_in_sequence(queue: Queue) {
