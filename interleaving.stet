@@ -7,7 +7,7 @@ import ./run {
 }
 import ./task { Task }
 
-part proofs/extreme_levels, proofs/interleaving, proofs/moving, proofs/one_order
+part proofs/extreme_levels, proofs/interleaving, proofs/moving, proofs/one_order, proofs/others
 
 // Run the steps `from..to` of the task at this position in the list, while the others wait.
 pub data Turn { task: Size, from: Int, to: Int }
@@ -93,6 +93,14 @@ pub spec fn replay(tasks: [Task], turns: [Turn]) -> [Int] {
 // Whether the turns are an interleaving with exactly this peak.
 pub spec fn has_peak(tasks: [Task], turns: [Turn], peak: Int) -> Bool {
   is_interleaving(tasks, turns) and peak_of(replay(tasks, turns)) == peak
+}
+
+// Whether `others` is the list with an empty task in place of this one, so that no number changes.
+pub spec fn leaves_out(others: [Task], tasks: [Task], task: Size) -> Bool {
+  task < others.size
+    and others.size == tasks.size
+    and others[task].step_count == 0
+    and every at in 0..tasks.size { at == task or identical(others[at], tasks[at]) }
 }
 
 // The turn that runs all of a task, unless it has no steps.

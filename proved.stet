@@ -4,7 +4,10 @@ import ./bounds { Count }
 import ./extent { repeats_split }
 import ./frontier { Spare }
 import ./hill { outlines_are_the_same }
-import ./interleaving { Schedule, all_at_once, is_usual_order }
+import ./interleaving {
+  Schedule, all_at_once, has_peak, is_interleaving, is_usual_order, leaves_out,
+  others_get_their_own_turns, replay, rest_interleaves_the_others,
+}
 import ./parallel { SideBySide }
 import ./profile { Profile }
 import ./queue { Queue, Workers, in_sequence, one_worker_is_a_sequence, peak_rises_with_workers }
@@ -154,6 +157,37 @@ pub proof fn urgent_task_goes_first_or_changes_nothing(tasks: [Task], urgent: Si
 
   if SideBySide.of(tasks) returns usual {
     prove is_usual_order(tasks, Schedule { turns: usual.turns }.turns)
+  }
+}
+
+// If any order of the other tasks after the urgent one has the best peak, then it goes first, and
+// they get the turns that they would without it.
+pub proof fn urgent_task_goes_first_if_it_can(
+  tasks: [Task],
+  others: [Task],
+  urgent: Size,
+  order: Schedule,
+) {
+  require leaves_out(others, tasks, urgent)
+
+  spec first = all_at_once(tasks, urgent)
+  claim if SideBySide.with_urgent(tasks, urgent) returns plan
+      and SideBySide.of(tasks) returns usual
+      and SideBySide.of(others) returns rest
+      and has_peak(tasks, first + order.turns, peak_of(replay(tasks, usual.turns))) {
+    plan.turns == first + rest.turns
+  }
+
+  if SideBySide.of(tasks) returns usual
+      and SideBySide.of(others) returns rest
+      and is_interleaving(tasks, first + order.turns) {
+    others_get_their_own_turns(tasks, others, urgent, Schedule { turns: usual.turns }, rest.turns)
+    rest_interleaves_the_others(tasks, others, urgent, order)
+    peak_of_joined(tasks[urgent].changes, replay(others, rest.turns))
+    peak_of_joined(tasks[urgent].changes, replay(others, order.turns))
+    prove peak_of(replay(others, rest.turns)) <= peak_of(replay(others, order.turns))
+    moved = Schedule { turns: first + rest.turns }
+    prove peak_of(replay(tasks, usual.turns)) <= peak_of(replay(tasks, moved.turns))
   }
 }
 
