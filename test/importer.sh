@@ -56,3 +56,33 @@ for arguments in "-1 1" "1 0"; do
   cat panic.txt
   grep -q "doesn't meet its type's .where. clause" panic.txt
 done
+
+# It can prove the same with an urgent task. A position that isn't in the list panics, even if the
+# work is too large.
+cat > src/main.stet <<'END'
+import local/usage { SideBySide, Task }
+
+fn last_goes_first(tasks: [Task]) -> SideBySide {
+  claim never panics
+  claim terminates
+
+  if tasks.is_empty() { return SideBySide.of(tasks) }
+  SideBySide.with_urgent(tasks, urgent: tasks.size - 1)
+}
+
+fn main() {
+  [amount, urgent] = Env.args().filter_map(arg => arg.to_int()) else panic("give two numbers")
+  tasks = [Task.of([1, -1]), Task.of([]), Task.of([amount, -amount])]
+  plan = SideBySide.with_urgent(tasks, urgent)
+  Console.print("{plan.turns[0].task} {last_goes_first(tasks).turns[0].task}")
+}
+END
+
+stet prove --thorough
+stet build --dev -o urgent
+test "$(./urgent 5 0), $(./urgent 5 1), $(./urgent 1 2)" = "0 2, 2 2, 2 2"
+for arguments in "5 3" "5 -1" "9223372036854775807 3"; do
+  if ./urgent $arguments 2> panic.txt; then exit 1; fi
+  cat panic.txt
+  grep -q "doesn't meet the function's .require. clause" panic.txt
+done
