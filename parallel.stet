@@ -198,8 +198,6 @@ fn take_turns(tasks: [Task], queue: [Entry], urgent: Int?) -> (List<Turn>, Int, 
     }
 
     invariant level == replay(tasks, turns).sum() and peak == peak_of(replay(tasks, turns))
-    invariant runs_hills_in_order(tasks, turns) and takes_longest_turns(turns)
-    invariant keeps_order(tasks, without_task(turns, urgent))
     invariant others_level == replay(tasks, without_task(turns, urgent)).sum()
     invariant others_peak == peak_of(replay(tasks, without_task(turns, urgent)))
 

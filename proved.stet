@@ -134,8 +134,6 @@ pub proof fn same_steps_get_the_same_turns(a: [Task], b: [Task]) {
   prove every at in 0..a.size { identical(a[at], b[at]) } by {
     same_steps_make_the_same_task(a[at], b[at])
   }
-
-  prove identical(a, b)
 }
 
 // Either the tasks are refused both ways, or the profiles report the same.
@@ -153,10 +151,6 @@ pub proof fn urgent_task_goes_first_or_changes_nothing(tasks: [Task], urgent: Si
   claim if SideBySide.with_urgent(tasks, urgent) returns plan
       and SideBySide.of(tasks) returns usual {
     all_at_once(tasks, urgent).is_prefix_of(plan.turns) or plan.turns == usual.turns
-  }
-
-  if SideBySide.of(tasks) returns usual {
-    prove is_usual_order(tasks, Schedule { turns: usual.turns }.turns)
   }
 }
 
@@ -185,9 +179,6 @@ pub proof fn urgent_task_goes_first_if_it_can(
     rest_interleaves_the_others(tasks, others, urgent, order)
     peak_of_joined(tasks[urgent].changes, replay(others, rest.turns))
     peak_of_joined(tasks[urgent].changes, replay(others, order.turns))
-    prove peak_of(replay(others, rest.turns)) <= peak_of(replay(others, order.turns))
-    moved = Schedule { turns: first + rest.turns }
-    prove peak_of(replay(tasks, usual.turns)) <= peak_of(replay(tasks, moved.turns))
   }
 }
 

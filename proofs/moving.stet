@@ -35,9 +35,6 @@ internal proof fn removing_keeps_order(tasks: [Task], turns: [Turn], removed: In
   if turns.last() is some(last) {
     earlier = turns[..turns.size - 1]
     removing_keeps_order(tasks, earlier, removed)
-    if removed != last.task {
-      adding_keeps_order(tasks, without_task(earlier, removed), last)
-    }
   }
 }
 

@@ -24,8 +24,10 @@ proof fn only_one_is_ahead(tasks: [Task], one: [Turn], other: [Turn], a: Size, b
     outline_prefix(tasks[b].hills, tasks[b].changes, 0)
     i = hill_of_step(tasks[a].hills, tasks[a].hills.size, steps_done(other, a))
     j = hill_of_step(tasks[b].hills, tasks[b].hills.size, steps_done(one, b))
+
+    // Each hill has begun before the other has ended, so neither can be the one that goes first.
     prove not goes_no_later(tasks[a].hills[i], a, tasks[b].hills[j], b)
-    prove not goes_no_later(tasks[b].hills[j], b, tasks[a].hills[i], a)
+      and not goes_no_later(tasks[b].hills[j], b, tasks[a].hills[i], a)
   }
 }
 
@@ -44,7 +46,6 @@ proof fn last_turn_is_no_shorter(tasks: [Task], one: [Turn], other: [Turn]) {
   spec last = one[one.size - 1]
   claim other.last() is some(turn) and turn.task == last.task and turn.from <= last.from
 
-  prove other.size > 0
   only_one_is_ahead(
     tasks,
     one[..one.size - 1],

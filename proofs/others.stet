@@ -20,7 +20,6 @@ proof fn others_are_not_overtaken(tasks: [Task], others: [Task], urgent: Size, t
   claim none_is_overtaken(others, without_task(turns, urgent))
 
   removing_keeps_order(tasks, turns, urgent)
-  prove others[urgent].hills.is_empty()
 }
 
 proof fn others_keep_their_order(tasks: [Task], others: [Task], urgent: Size, turns: [Turn]) {
