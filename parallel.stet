@@ -4,11 +4,10 @@ import ./bounds { Bounds, TooLarge }
 import ./extent { Extent }
 import ./hill { Hill, hill_in_outline, outline_prefix, outlines, ranks_rise, steps_in }
 import ./interleaving {
-  Schedule, Turn, extremes_are_reached, has_peak, in_use, is_interleaving, is_usual_order,
-  orders_are_the_same, keeps_order, level_at, levels_add_up, move_to_front, all_at_once,
-  without_task, moving_keeps_order, others_take_a_turn, nets_add_up, none_is_overtaken,
-  peaks_add_up, push_turn, replay, runs_hills_in_order, steps_done, takes_longest_turns,
-  valleys_add_up,
+  Schedule, Turn, all_at_once, extremes_are_reached, has_peak, in_use, is_interleaving,
+  is_usual_order, keeps_order, level_at, levels_add_up, move_to_front, moving_keeps_order,
+  nets_add_up, none_is_overtaken, orders_are_the_same, others_take_a_turn, peaks_add_up, push_turn,
+  replay, runs_hills_in_order, steps_done, takes_longest_turns, valleys_add_up, without_task,
 }
 import ./profile { Profile }
 import ./run { peak_of, peak_of_joined, span_of, valley_of }
@@ -82,7 +81,7 @@ pub fn SideBySide.of(tasks: [Task]) -> SideBySide fails TooLarge {
   SideBySide { profile: Profile.with_fixed_net(bounds, best_peak, proof_only(whole)), turns }
 }
 
-// The same, but the task at the position `urgent` runs first, in one turn. If that would go above
+// Like `of`, but the task at the position `urgent` runs first, in one turn. If that would go above
 // the best peak, the turns are the same as with no urgent task.
 pub fn SideBySide.with_urgent(tasks: [Task], urgent: Int) -> SideBySide fails TooLarge {
   require 0 <= urgent < tasks.size

@@ -151,6 +151,12 @@ test "an urgent task with no steps gets no turn" {
   expect plan.has_totals(best: 5, worst: 6, net: 0)
 }
 
+test "work with an urgent task combines like any other work" {
+  pair = plan_of([[5, -4], [3, -3]], urgent: each(0, 1)).profile
+  work = Profile.of([10]).then(pair.repeated(100)).or(Profile.of([115]))
+  expect work.best_peak() == 114 and work.worst_peak() == 117 and work.min_net() == 110
+}
+
 test "work with an urgent task is still refused if it's too large" {
   huge = Task.of([1 << 62, -(1 << 62)])
   expect SideBySide.with_urgent([huge, huge], urgent: 0) fails :amount
