@@ -43,8 +43,26 @@ A `Task` is a plain sequence, with no alternatives, so it can also run beside ot
 | `hills` | Its important peaks and valleys, as the stretches from one such valley to the next. |
 | `profile()` | The task as a profile. |
 | `SideBySide.of(tasks)` | The `profile` of the tasks running at once, and `turns`, an interleaving with the lowest peak. |
+| `SideBySide.with_urgent(tasks, urgent)` | The same, with one task first if the lowest peak allows it. |
 
 Numbers are 64-bit Ints. A call fails with `TooLarge` if the highest and lowest possible use are more than 2^63 - 1 apart, or if a task has more steps than that. A negative count panics.
+
+## An urgent task
+Name the task that you're waiting for by its position in the list, counted from 0. It runs first, in one turn, or gets no turn if it has no steps. The others follow in the order that they'd get without it, and keep their numbers. The profile doesn't change. A position that isn't in the list panics.
+
+```stet
+import local/usage { SideBySide, Task }
+
+fn main() {
+  // Two renders, and the preview that I'm waiting for.
+  tasks = [Task.of([500, -500]), Task.of([300, -300]), Task.of([20, -20])]
+  plan = SideBySide.with_urgent(tasks, urgent: 2)
+  Console.print("{plan.turns.map(turn => turn.task)}")  // [2, 0, 1]
+  Console.print("{plan.profile.best_peak()} to {plan.profile.worst_peak()}")  // 500 to 820
+}
+```
+
+**The turns never go above the best peak, even for an urgent task.** If running it first would, you get the same turns as from `SideBySide.of`. That can happen when it leaves something in use, or needs room that another task frees. For example, [5] still runs after [10, -10], since going first would use 15 and the best peak is 10. To tell whether it went first, check that the first turn is its own and ends at its `step_count`.
 
 ## A pool of workers
 A `Queue` says what its jobs need when a few workers run them. Jobs are handed out in order, each to a free worker, and a worker may pause for any time. What a job hasn't released stays in use after it ends.
@@ -88,7 +106,7 @@ fn main() {
 `Queue.of` fails with `TooLarge` if running the jobs one after another would, or if there are more than 2^63 - 1 of them. `worst_peak` and `worst_moment` fail if the peak is above 2^63 - 1, but `is_safe` and `most_workers` always answer. A negative count, or fewer than one worker, panics. A queue has no best peak, and isn't a profile.
 
 ## Speed
-A repetition is never written out, so a count of 10^18 is fine. A million tasks of ten steps are interleaved in about a second (bench/main.stet). `worst_peak`, `is_safe` and the nets take constant time.
+A repetition is never written out, so a count of 10^18 is fine. A million tasks of ten steps are interleaved in about a second, with or without an urgent one (bench/main.stet). `worst_peak`, `is_safe` and the nets take constant time.
 
 A queue's copies and workers aren't written out either, and its jobs' best peaks are never needed. With 100,000 entries, `most_workers` takes under a second, and each other question under 30 ms (bench/pool.stet).
 
@@ -104,13 +122,15 @@ work.stet defines the ways that some work can run, and the claims about profiles
 - The best and worst peaks, and the least and most net, are exact: some way of running the work reaches each, and none goes outside them. That holds for any mix of steps, tasks side by side, sequence, choice and repetition.
 - Work is called safe exactly when no way of running it exceeds the capacity.
 - A call is refused exactly when its work is too large, as described above, and the reason that it gives is true.
-- Every call ends, with an answer or that refusal, unless it has a negative count or fewer than one worker. No sum overflows, no index is out of range, and no recursion goes more than 200 calls deep.
+- Every call ends, with an answer or that refusal, unless it has a negative count, fewer than one worker or an urgent position that isn't in the list. No sum overflows, no index is out of range, and no recursion goes more than 200 calls deep.
 - Both groupings of three profiles, or three tasks, in sequence give the same peaks and nets, or both are refused.
 - A repetition has the peaks and nets of its rounds written out.
 - The net change of a sequence, a repetition or tasks side by side is exactly the sum of the parts.
 - A task's peak, net and hills are those of its steps written out, however it was joined or repeated, and so are the turns that are suggested for it.
 - A suggested interleaving runs every step once, in its task's order, and reaches exactly the best peak. No interleaving has a lower one.
-- It never gives a task two turns in a row, and it runs the tasks' `hills` in the order that NOTES.md gives, ties included.
+- It never gives a task two turns in a row. With no urgent task, it runs the tasks' `hills` in the order that NOTES.md gives, ties included.
+- Naming an urgent task changes neither the profile's peaks and nets, nor whether the work is refused.
+- An urgent task runs first, in one turn, whenever an interleaving with the best peak can start that way. The others then get the turns that they would if it had no steps. Otherwise the turns are the same as with no urgent task.
 
 pool.stet defines the ways that a pool can run, and the claims about queues are in those terms.
 - A pool's worst peak is exact: some timing and choice of alternatives reaches it, and none exceeds it.
@@ -127,6 +147,7 @@ pool.stet defines the ways that a pool can run, and the claims about queues are 
 ## What's only tested
 - That huge counts, and work with few tradeoffs, are answered quickly.
 - That a queue of 100,000 entries is answered quickly, and without finding a best peak.
+- That the tasks after an urgent one run as if it were taken out of the list. The proof leaves an empty task in its place.
 - The wording of a refusal.
 
-The tests also compare the package with separate models that try every choice and every interleaving, up to the largest amounts that fit, and with one that tries every timing of a small pool. That a count isn't negative, and that a pool has a worker, are checked at run time.
+The tests also compare the package with separate models that try every choice and every interleaving, up to the largest amounts that fit, and with one that tries every timing of a small pool. That a count isn't negative, that a pool has a worker, and that an urgent position is in the list are checked at run time.
