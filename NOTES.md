@@ -24,7 +24,6 @@
 - Work that's repeated zero times does nothing.
 - Each part has to fit in an Int when it's made, even if it's later repeated zero times.
 - A suggested interleaving never gives a task two turns in a row, or an empty turn.
-- An urgent task runs first, in one turn, whenever an interleaving with the best peak can start that way. The others follow in the order that they'd get without it, and keep their numbers. If it has no steps, it gets no turn.
 - An urgent position that isn't in the list panics, even if the work is also too large.
 - Apart from an urgent task that goes first, a suggested interleaving runs a whole hill at a time. Hills that end below their start go first, the smallest climb (`peak`) first. The others follow, the longest descent (`peak - net`) first. So [5, -5] runs before [1, -1] wherever it's listed, though either order has the same peak.
 - Two hills tie if both end below their start and have the same climb, or neither does and they have the same descent. Only then does the list's order count, and the earlier task's hill goes first.
