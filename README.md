@@ -122,19 +122,19 @@ work.stet defines the ways that some work can run, and the claims about profiles
 - The best and worst peaks, and the least and most net, are exact: some way of running the work reaches each, and none goes outside them. That holds for any mix of steps, tasks side by side, sequence, choice and repetition.
 - Work is called safe exactly when no way of running it exceeds the capacity.
 - A call is refused exactly when its work is too large, as described above, and the reason that it gives is true.
-- Every call ends, with an answer or that refusal, unless it has a negative count, fewer than one worker or an urgent position that isn't in the list. No sum overflows, no index is out of range, and no recursion goes more than 200 calls deep.
+- Every call ends, with an answer or that refusal. The only exceptions are the panics for a negative count, fewer than one worker, or an urgent position that isn't in the list. No sum overflows, no index is out of range, and no recursion goes more than 200 calls deep.
 - Both groupings of three profiles, or three tasks, in sequence give the same peaks and nets, or both are refused.
 - A repetition has the peaks and nets of its rounds written out.
 - The net change of a sequence, a repetition or tasks side by side is exactly the sum of the parts.
-- A task's peak, net and hills are those of its steps written out, however it was joined or repeated, and so are the turns that are suggested for it.
+- However a task was joined or repeated, it has the same peak, net, hills and suggested turns as if its steps were written out.
 - A suggested interleaving runs every step once, in its task's order, and reaches exactly the best peak. No interleaving has a lower one.
-- It never gives a task two turns in a row. With no urgent task, it runs the tasks' `hills` in the order that NOTES.md gives, ties included.
+- No task gets two turns in a row. With no urgent task, the tasks' `hills` run in the order that NOTES.md gives, ties included.
 - Naming an urgent task changes neither the profile's peaks and nets, nor whether the work is refused.
-- An urgent task runs first, in one turn, whenever an interleaving with the best peak can start that way. The others then get the turns that they would if it had no steps. Otherwise the turns are the same as with no urgent task.
+- If an urgent task can run first without going above the best peak, it does, in one turn, and the others run as if it had no steps. If it can't, the turns are the same as with no urgent task, so it may even run last.
 
 pool.stet defines the ways that a pool can run, and the claims about queues are in those terms.
 - A pool's worst peak is exact: some timing and choice of alternatives reaches it, and none exceeds it.
-- A pool is called safe exactly when none exceeds the capacity. `most_workers` allows exactly the numbers of workers that are safe, so at "at most N", N are safe and N + 1 aren't.
+- A pool is called safe exactly when no timing or choice of alternatives exceeds the capacity. `most_workers` allows exactly the numbers of workers that are safe, so at "at most N", N are safe and N + 1 aren't.
 - The worst moment can happen on that many workers, and its amounts add up to exactly the worst peak. It lists its entries in queue order, and wins its ties as NOTES.md says.
 - One worker gives the worst peak of the jobs in sequence, and another worker never lowers it.
 - A queue's least and most net are the sums of its jobs'.
@@ -142,7 +142,8 @@ pool.stet defines the ways that a pool can run, and the claims about queues are 
 ## Where the proofs stop
 - They don't limit time or memory, so `best_peak` can still be far too slow on the work described under Speed.
 - They assume that the caller leaves enough stack for those 200 calls. That's why `stet prove` lists `best_peak` under Assumed.
-- `stet add` reports one loop that may not terminate. That's `best_peak`'s walk, whose proof rests on claims, which that count leaves out. A program that calls the package can prove its own `claim terminates` and `claim never panics except ["deep recursion"]`, as test/importer.sh does. But its own `must terminate` or `must not panic` is refused, since Stet doesn't use a package's claims for those.
+- A program that calls the package can prove its own `claim terminates` and `claim never panics except ["deep recursion"]`, as test/importer.sh does. But Stet refuses its `must not panic` for most calls, and its `must terminate` if it calls `best_peak`.
+- `stet add` reports one loop that may not terminate. That loop is in `best_peak`, and is proved to end, by claims that the report doesn't use.
 
 ## What's only tested
 - That huge counts, and work with few tradeoffs, are answered quickly.
