@@ -1,5 +1,6 @@
 // Times the best peak of large batches that are repeated, and fails if one is slow or wrong.
 
+import random
 import usage { Profile, TooLarge }
 
 const time_limit = 10s
@@ -29,6 +30,39 @@ fn Join.in_groups(self, parts: [Profile], size: Size) -> Profile {
   @forward(parts.chunks(size).map(group => @forward(group)))
 }
 
+// Starts in the middle, and adds to either end at random.
+fn Join.outward(self, parts: [Profile], edit rng: random.Rng) -> Profile {
+  var from = parts.size / 2, to = from + 1, work = parts[from]
+  while to - from < parts.size {
+    if to == parts.size or (from > 0 and rng.below(2) == 0) {
+      from -= 1
+      work = @of(parts[from], work)
+    } else {
+      work = @of(work, parts[to])
+      to += 1
+    }
+
+    // No best run takes this alternative, but it breaks up the chain.
+    if rng.below(20) == 0 { work = work.or(Profile.of([1 << 40, -(1 << 40)])) }
+  }
+
+  work
+}
+
+// Joins groups of a random size, each from a random end, and then does the same with the groups.
+fn Join.at_random(self, parts: [Profile], edit rng: random.Rng) -> Profile {
+  var groups = copy parts
+  while groups.size > 1 {
+    groups = groups.chunks(2 + rng.below(1 << rng.below(20))).map(group => match rng.below(3) {
+      0 => @forward(group)
+      1 => @backward(group)
+      else => @outward(group, edit rng)
+    })
+  }
+
+  groups[0]
+}
+
 fn timed_best_peak(title: Str, work: fn() -> Profile fails TooLarge) -> Int {
   start = Clock.monotonic()
   peak = work().best_peak()
@@ -51,7 +85,34 @@ fn check(title: Str, join: Join, parts: [Profile], rounds: Int, best_peak: Int) 
 // It leaks 2, or needs a large scratch area and leaks 1.
 fn file(scratch: Int) -> Profile { Profile.of([2]).or(Profile.of([scratch, 1 - scratch])) }
 
+// However a batch is written, it's quick, and has the peak that it does in groups of 1,000.
+fn check_random_batch(seed: u64) {
+  var rng = random.new(seed)
+  join: Join = if seed % 3 == 0 { :either } else { :then }
+  var parts = List.filled_by(25_000, at => {
+    scratch = (25_000 - at) * 1_000_000 + rng.below(1_000_000)
+    if join is :either { return Profile.of([scratch, at + 1 - scratch]) }
+    file(1 + rng.below(25_000_000_000))
+  })
+
+  // A few of the parts are loops, short or long.
+  for _ in 0..rng.below(4) {
+    parts[rng.below(parts.size)] = file(1_000_000).repeated(rng.below(1 << rng.below(16)))
+  }
+
+  best_peak = join.in_groups(parts, 1000).repeated(1_000_000).best_peak()
+  peak = timed_best_peak("random batch {seed}", () => {
+    batch = join.at_random(parts, edit rng)
+    if seed % 4 != 0 { return batch.repeated(1_000_000) }
+    batch.repeated(1000).then(Profile.of([])).repeated(1000)
+  })
+
+  if peak != best_peak { panic("the best peak should be {best_peak}") }
+}
+
 fn main() {
+  for seed in 0..24 { check_random_batch(u64(seed)) }
+
   files = List.filled_by(30_000, at => file((at + 1) * 1_000_000))
   check("30,000 files", :then, files, rounds: 1_000_000, best_peak: 39_205_833_358)
 
