@@ -8,7 +8,7 @@ import ./bounds { Count }
 import ./extent { Extent, repeats_split }
 import ./frontier { Frontier, Outcome, Spare }
 
-part proofs/choices, proofs/walk_fits
+part regrouping, proofs/choices, proofs/walk_fits
 
 internal type Choices =
   | listed(Frozen<Frontier>)
@@ -139,25 +139,32 @@ internal fn Choices.capacity_for(self, spare: Int, levels: Levels = max_nesting)
 
 // What one more round adds to the need moves in only one direction, so rounds that add the same
 // amount come together, and can be skipped together.
+//
+// If that still takes many passes, the body is regrouped, into longer lists each time. That costs
+// about as much as the passes so far did, so it never slows a quick walk by much.
 fn Choices.capacity_for_rounds(self, count: Count, spare: Int, levels: Levels) -> Int {
   proved require @nesting() <= levels, @extent().repeated(count).has_room_for(spare)
   claim result == @need_of_rounds(count, spare)
   decreases 3 * levels + 2
 
   var capacity = spare, done = 0, last_added: Int? = none
+  var body = self, passes = 0
   while done < count {
     invariant 0 <= done <= count and capacity == @need_of_rounds(done, spare)
     invariant if last_added is some(last) { done > 0 and @adds(last, capacity - last) }
+
+    if regrouping_limit(passes) is some(limit) { body = body.regrouped(limit) }
+    passes += 1
 
     proof rounds_left_have_room(self, count, done, spare)
     proof need_is_in_range(self, 1, capacity)
 
     // An amount that's added twice running is the net of a real run. Multiples of any other
     // amount, such as the first round's peak, could overflow.
-    added = @capacity_for(capacity, levels) - capacity
+    added = body.capacity_for(capacity, levels) - capacity
     proof steady_amount_is_a_net(self, added, capacity)
     rounds = if added == last_added {
-      @rounds_that_add(added, capacity, count - done, levels)
+      body.rounds_that_add(added, capacity, count - done, levels)
     } else {
       1
     }

@@ -129,6 +129,49 @@ test "the best peak is the same when the outcomes are too many to list" (seed: u
   }
 }
 
+test "regrouping changes no need" (seed: u64) {
+  var rng = random.new(seed)
+  work = random_work(edit rng, 4)
+  ends = states_after(work, Set.of([State { level: 0, peak: 0 }]))
+  var choices = choices_of(work, 0)
+  for limit in [2, 3, 6, 1000] {
+    choices = choices.regrouped(limit)
+    for spare in 0..30 {
+      expect choices.capacity_for(spare) == ends.map(end => max(end.peak, end.level + spare)).min()
+    }
+  }
+}
+
+test "a body that's regrouped partway gives what going through each round would" (seed: u64) {
+  var rng = random.new(seed)
+
+  // Nothing is listed, and the long loop can't be, so the other parts have to merge around it.
+  var body = tradeoff(3000).repeated(50, limit: 0)
+  for _ in 0..60 {
+    part = tradeoff(1 + rng.below(30_000))
+    body = match rng.below(5) {
+      0 | 1 => body.then(part, limit: 0)
+      2 | 3 => part.then(body, limit: 0)
+      else => body.or(Choices.of(Outcome { peak: 30_000, net: 100 + rng.below(50) }), limit: 0)
+    }
+  }
+
+  var capacity = 0
+  for _ in 0..300 { capacity = body.capacity_for(capacity) }
+  expect body.repeated(300, limit: 0).capacity_for(0) == capacity
+  expect body.regrouped(limit: 8).repeated(300, limit: 0).capacity_for(0) == capacity
+}
+
+test "work that would be too large without its sharing isn't regrouped" {
+  var work = tradeoff(1_000_000).repeated(1000).then(tradeoff(7))
+  for _ in 0..40 { work = work.then(work, limit: 0) }
+  expect work.regrouped(limit: 256) is :sequence(_, _)
+}
+
+fn tradeoff(scratch: Int) -> Choices {
+  Choices.of(Outcome { peak: 2, net: 2 }).or(Choices.of(Outcome { peak: scratch, net: 1 }))
+}
+
 test "skipping rounds gives what going through each would" (seed: u64) {
   var rng = random.new(seed)
   outcomes = List.filled_by(4, _ => Outcome { peak: 5 + rng.below(500), net: rng.below(11) - 5 })

@@ -95,9 +95,10 @@ fn check_random_batch(seed: u64) {
     file(1 + rng.below(25_000_000_000))
   })
 
-  // A few of the parts are loops, short or long.
+  // A few of the parts end with a loop, short or long.
   for _ in 0..rng.below(4) {
-    parts[rng.below(parts.size)] = file(1_000_000).repeated(rng.below(1 << rng.below(16)))
+    at = rng.below(parts.size)
+    parts[at] = parts[at].then(file(1_000_000).repeated(rng.below(1 << rng.below(16))))
   }
 
   best_peak = join.in_groups(parts, 1000).repeated(1_000_000).best_peak()

@@ -1,0 +1,154 @@
+// Rewrites a tree of many short lists as one of fewer, longer lists, which is quicker to walk.
+
+part of choices
+
+// The result shares nothing, so a tree with more parts and outcomes than this is left as it is.
+const most_regrouped = 1 << 22
+
+// How far down a tree to look for a list to add to. That's far enough for work that grows at its
+// start, at its end and in its alternatives, in any order.
+const max_reach = 4
+
+type Reach = Int where 0 <= it <= max_reach
+
+// Where a part is in the one above it, and what else that holds.
+type Parent =
+  | before(Choices)
+  | after(Choices)
+  | before_alternative(Choices)
+  | after_alternative(Choices)
+  | repeats(Rounds)
+
+// How long a body's lists may grow, if it's time to regroup it after this many passes over it.
+fn regrouping_limit(passes: Count) -> Size? {
+  if 16 <= passes <= most_regrouped and passes.is_power_of_two() { 16 * passes } else { none }
+}
+
+// The same work, with neighboring lists merged into lists of up to `limit` outcomes. Like the walk,
+// it has a stack of its own.
+internal fn Choices.regrouped(self, limit: Size) -> Choices {
+  proved require @extent().fits()
+  claim result.can_replace(self)
+
+  var parents = List<Parent>(), part = self, is_done = false, room = most_regrouped
+  while room > 0 {
+    invariant whole_of(parents, part).can_replace(self)
+
+    room -= 1
+    if not is_done {
+      match part {
+        :listed(frontier) => {
+          room -= frontier.size()
+          is_done = true
+        }
+        :sequence(first, second) => {
+          parents.push(:before(second.value))
+          part = first.value
+        }
+        :either(one, other) => {
+          parents.push(:before_alternative(other.value))
+          part = one.value
+        }
+        :repetition(body, rounds) => {
+          parents.push(:repeats(rounds))
+          part = body.value
+        }
+      }
+
+      continue
+    }
+
+    match parents.pop() else return part {
+      :before(second) => {
+        parents.push(:after(part))
+        part = second
+        is_done = false
+      }
+      :before_alternative(other) => {
+        parents.push(:after_alternative(part))
+        part = other
+        is_done = false
+      }
+      :after(first) => part = merged_sequence(first, part, limit) else first.then(part, limit)
+      :after_alternative(one) => part = merged_choice(one, part, limit)
+        else merged_choice(part, one, limit)
+        else one.or(part, limit)
+      :repeats(rounds) => part = :repetition(Frozen.of(part), rounds)
+    }
+  }
+
+  self
+}
+
+// If one of the two is a list, merges it into the lists at the near end of the other.
+fn merged_sequence(
+  first: Choices,
+  second: Choices,
+  limit: Size,
+  reach: Reach = max_reach,
+) -> Choices? {
+  proved require first.extent().then(second.extent()).fits()
+  claim if result is some(both) {
+    both.can_replace(:sequence(Frozen.of(first), Frozen.of(second)))
+  }
+
+  decreases reach
+
+  if first.can_list_with(second, limit) { return first.then(second, limit) }
+  if reach == 0 { return none }
+  match (first, second) {
+    (:sequence(a, b), :listed(_)) =>
+      :sequence(a, Frozen.of(try merged_sequence(b.value, second, limit, reach - 1)))
+    (:listed(_), :sequence(a, b)) =>
+      :sequence(Frozen.of(try merged_sequence(first, a.value, limit, reach - 1)), b)
+    (:either(a, b), :listed(_)) => :either(
+      Frozen.of(try merged_sequence(a.value, second, limit, reach - 1)),
+      Frozen.of(try merged_sequence(b.value, second, limit, reach - 1)),
+    )
+    (:listed(_), :either(a, b)) => :either(
+      Frozen.of(try merged_sequence(first, a.value, limit, reach - 1)),
+      Frozen.of(try merged_sequence(first, b.value, limit, reach - 1)),
+    )
+    else => none
+  }
+}
+
+// Merges `added` into one of a choice's two alternatives.
+fn merged_choice(choice: Choices, added: Choices, limit: Size) -> Choices? {
+  claim if result is some(all) {
+    all.can_replace(:either(Frozen.of(choice), Frozen.of(added)))
+  }
+
+  :either(one, other) = choice else return none
+  if other.can_list_with(added, limit) { return :either(one, Frozen.of(other.or(added, limit))) }
+  if one.can_list_with(added, limit) { return :either(Frozen.of(one.or(added, limit)), other) }
+  none
+}
+
+fn Choices.can_list_with(self, other: Choices, limit: Size) -> Bool {
+  self is :listed(a) and other is :listed(b) and a.size() + b.size() <= limit
+}
+
+// The claims above are written in these terms.
+
+// Whether the walk would find the same needs in this, with no larger numbers or deeper recursion.
+internal spec fn Choices.can_replace(self, other: Choices) -> Bool {
+  @extent().is_within(other.extent())
+    and @nesting() <= other.nesting()
+    and every spare: Spare { @need(spare.amount) == other.need(spare.amount) }
+}
+
+spec fn Parent.around(self, part: Choices) -> Choices {
+  match self {
+    :before(second) => :sequence(Frozen.of(part), Frozen.of(second))
+    :after(first) => :sequence(Frozen.of(first), Frozen.of(part))
+    :before_alternative(other) => :either(Frozen.of(part), Frozen.of(other))
+    :after_alternative(one) => :either(Frozen.of(one), Frozen.of(part))
+    :repeats(rounds) => :repetition(Frozen.of(part), rounds)
+  }
+}
+
+spec fn whole_of(parents: [Parent], part: Choices) -> Choices {
+  parent = parents.last() else return part
+  whole_of(parents[..parents.size - 1], parent.around(part))
+}
