@@ -148,3 +148,24 @@ test "a long chain of parts doesn't overflow the stack" {
   for _ in 0..300_000 { work = step.then(work).then(step) }
   expect work.best_peak() == 300_000 + 1_000_000 + 650_000
 }
+
+// How many outcomes are in memory for this work, if none of its parts are shared.
+fn stored_outcomes(work: Profile) -> Int {
+  var pending: List<Choices> = [work.choices], total = 0
+  while pending.pop() is some(part) {
+    match part {
+      :listed(frontier) => total += frontier.size()
+      :sequence(a, b) | :either(a, b) => pending.extend([a.value, b.value])
+      :repetition(body, _) => pending.push(body.value)
+    }
+  }
+
+  total
+}
+
+test "a sequence of small loops doesn't store an outcome for each round" {
+  var work = Profile.of([])
+  for _ in 0..1000 { work = work.then(tradeoff(1_000_000).repeated(2000)) }
+  expect work.worst_peak() == 4_999_998 and work.best_peak() == 2_500_000
+  expect stored_outcomes(work) < 10_000
+}
