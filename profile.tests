@@ -169,3 +169,20 @@ test "a sequence of small loops doesn't store an outcome for each round" {
   expect work.worst_peak() == 4_999_998 and work.best_peak() == 2_500_000
   expect stored_outcomes(work) < 10_000
 }
+
+test "a loop stores little, whatever its rounds, alone or at either end of a sequence" (seed: u64) {
+  var rng = random.new(seed), round = Profile.of([9]), work = Profile.of([])
+  for net in 0..1 + rng.below(4) {
+    scratch = (9 - net) * 1_000_000 + rng.below(1_000_000)
+    round = round.or(Profile.of([scratch, net + 1 - scratch]))
+  }
+
+  for _ in 0..20 {
+    part = round.repeated(rng.below(1 << rng.below(14))).repeated(1 + rng.below(1 << rng.below(8)))
+    expect stored_outcomes(part) <= 64
+    work = if rng.below(2) == 0 { work.then(part) } else { part.then(work) }
+  }
+
+  // The first few may have been joined into one list.
+  expect stored_outcomes(work) <= 4096 + 20 * 64
+}
