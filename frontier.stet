@@ -91,14 +91,45 @@ internal fn Frontier.repeated(self, count: Count, limit: Size) -> Frontier? {
   }
 
   claim if @size() == 1 and limit >= 3 { result is some(all) and all.size() == 1 }
-  claim terminates
-  decreases count.bit_width()
 
-  if count <= 1 { return copy self }
+  // Each pass takes in one more of the count's bits, starting from the highest.
+  var all = copy self
+  for shift in reverse 0..count.bit_width() - 1 {
+    invariant all.extent().is_within(@extent().repeated(count >> shift))
+    invariant every spare: Spare {
+      all.need(spare.amount) == @need_of_rounds(count >> shift, spare.amount)
+    }
+
+    invariant if @size() == 1 { all.size() == 1 }
+
+    rounds = count >> shift
+    proof repeats_split(@extent(), rounds, count - rounds)
+    all = try @repeated_from_half(all, rounds, limit)
+  }
+
+  all
+}
+
+fn Frontier.repeated_from_half(self, half: Frontier, count: Count, limit: Size) -> Frontier? {
+  proved require count > 1, @extent().repeated(count).fits()
+  proved require half.extent().is_within(@extent().repeated(count / 2))
+  proved require every spare: Spare {
+    half.need(spare.amount) == @need_of_rounds(count / 2, spare.amount)
+  }
+
+  claim if result is some(all) { all.extent().is_within(@extent().repeated(count)) }
+  claim if result is some(all) {
+    every spare: Spare {
+      all.need(spare.amount) == @need_of_rounds(count, spare.amount)
+    }
+  }
+
+  claim if @size() == 1 and half.size() == 1 and limit >= 3 {
+    result is some(all) and all.size() == 1
+  }
 
   proof repeats_split(@extent(), count / 2, count / 2)
   proof repeats_split(@extent(), count % 2, count / 2 * 2)
-  half = try @repeated(count / 2, limit)
   if 2 * half.size() + @size() > limit { return none }
   even = half.then(half)
   prove every spare: Spare {

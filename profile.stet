@@ -109,7 +109,7 @@ pub fn Profile.or(self, other: Profile) -> Profile fails TooLarge {
 pub fn Profile.repeated(self, count: Count) -> Profile fails TooLarge {
   spec whole = @work.repeated(count)
   claim if whole.fits() { succeeds and result.work == whole } else { fails :amount }
-  claim never panics except ["deep recursion"]
+  claim never panics
   claim succeeds == @extent().repeated(count).fits()
   claim if succeeds { result.extent() == @extent().repeated(count) }
   claim if succeeds and count == 0 { result.need(0) == 0 }
