@@ -3,6 +3,9 @@
 // That's usually a short frontier. But a repetition's frontier can have an outcome for each of its
 // rounds, so one that would pass `limit` isn't listed. Its parts are kept instead, and are walked
 // when the best peak is asked for. The limit changes how long that takes, and never the answer.
+//
+// A shorter repetition isn't stored as a list either, since a few lines of work would take tens of
+// kilobytes. It's listed again whenever it's joined to something that it can share a list with.
 
 import ./bounds { Count }
 import ./extent { Extent, repeats_split }
@@ -14,11 +17,15 @@ internal type Choices =
   | listed(Frozen<Frontier>)
   | sequence(Frozen<Choices>, Frozen<Choices>)
   | either(Frozen<Choices>, Frozen<Choices>)
-  | repetition(Frozen<Choices>, Rounds)
+  // If it's short enough to be listed again, the last value is how many outcomes it has.
+  | repetition(Frozen<Choices>, Rounds, Size?)
 
 internal type Rounds = Int where it >= 1
 
 const default_limit = 4096
+
+// A repetition with no more outcomes than this, which take a kilobyte, is stored as a list.
+const few_outcomes = 64
 
 // A repetition is only kept if its rounds can differ in their nets, and it at least doubles that
 // spread. The spread fits in an Int, so no more than this many are nested.
@@ -39,7 +46,7 @@ internal fn Choices.then(self, next: Choices, limit: Size = default_limit) -> Ch
   claim if limit >= 3 and @is_shallow() and next.is_shallow() { result.is_shallow() }
   claim every spare: Spare { result.need(spare.amount) == @need(next.need(spare.amount)) }
 
-  if self is :listed(a) and next is :listed(b) and a.size() + b.size() <= limit {
+  if @can_list_with(next, limit) and @list() is some(a) and next.list() is some(b) {
     return :listed(Frozen.of(a.then(b.value)))
   }
 
@@ -47,13 +54,14 @@ internal fn Choices.then(self, next: Choices, limit: Size = default_limit) -> Ch
 }
 
 internal fn Choices.or(self, other: Choices, limit: Size = default_limit) -> Choices {
+  proved require @extent().or(other.extent()).fits()
   claim result.extent().is_within(@extent().or(other.extent()))
   claim if limit >= 3 and @is_shallow() and other.is_shallow() { result.is_shallow() }
   claim every spare: Spare {
     result.need(spare.amount) == min(@need(spare.amount), other.need(spare.amount))
   }
 
-  if self is :listed(a) and other is :listed(b) and a.size() + b.size() <= limit {
+  if @can_list_with(other, limit) and @list() is some(a) and other.list() is some(b) {
     return :listed(Frozen.of(a.or(b.value)))
   }
 
@@ -69,28 +77,65 @@ internal fn Choices.repeated(self, count: Count, limit: Size = default_limit) ->
   }
 
   if count <= 1 { return self }
-  if self is :listed(body) and body.repeated(count, limit) is some(frontier) {
-    prove every spare: Spare {
-      frontier.need(spare.amount) == @need_of_rounds(count, spare.amount)
-    } by {
-      listed_rounds(self, count, spare.amount)
-    }
-
-    return :listed(Frozen.of(frontier))
-  }
 
   // Each level of nesting multiplies the walk's time, so rounds of rounds are kept as one level.
-  if self is :repetition(body, rounds) and rounds.checked_mul(count) is some(all_rounds) {
-    prove every spare: Spare {
-      body.need_of_rounds(all_rounds, spare.amount) == @need_of_rounds(count, spare.amount)
-    } by {
-      rounds_multiply(self, count, spare.amount)
-    }
-
-    return :repetition(body, all_rounds)
+  (body, rounds) = if self is :repetition(inner, each, _) and each.checked_mul(count) is some(all) {
+    (inner.value, all)
+  } else {
+    (self, count)
   }
 
-  :repetition(Frozen.of(self), count)
+  prove every spare: Spare {
+    body.need_of_rounds(rounds, spare.amount) == @need_of_rounds(count, spare.amount)
+  } by {
+    rounds_multiply(self, count, spare.amount)
+  }
+
+  // Rounds of a long list are too many to list, and it would take a while to find that out.
+  is_short = @size() is some(size) and 3 * size <= limit
+  if is_short and body is :listed(round) and round.repeated(rounds, limit) is some(all) {
+    prove every spare: Spare {
+      all.need(spare.amount) == body.need_of_rounds(rounds, spare.amount)
+    } by {
+      listed_rounds(body, rounds, spare.amount)
+    }
+
+    // With more rounds than the limit, listing it again would take far longer than joining it.
+    if all.size() > few_outcomes and rounds <= limit {
+      return :repetition(Frozen.of(body), rounds, all.size())
+    }
+
+    return :listed(Frozen.of(all))
+  }
+
+  :repetition(Frozen.of(body), rounds, none)
+}
+
+// How many outcomes the work has, if they're listed or can be.
+fn Choices.size(self) -> Size? {
+  match self {
+    :listed(frontier) => frontier.size()
+    :repetition(_, _, size) => size
+    :sequence(_, _) | :either(_, _) => none
+  }
+}
+
+fn Choices.can_list_with(self, other: Choices, limit: Size) -> Bool {
+  @size() is some(size) and other.size() is some(other_size) and size + other_size <= limit
+}
+
+fn Choices.list(self) -> Frozen<Frontier>? {
+  proved require @extent().fits()
+  claim if result is some(all) { all.extent().is_within(@extent()) }
+  claim if result is some(all) {
+    every spare: Spare { all.need(spare.amount) == @need(spare.amount) }
+  }
+
+  match self {
+    :listed(frontier) => frontier
+    :repetition(:listed(round), rounds, _) => Frozen.of(try round.repeated(rounds, default_limit))
+    else => none
+  }
 }
 
 type Pending = run(Choices) | try_instead(Choices, Int) | keep_if_lower(Int)
@@ -114,7 +159,7 @@ internal fn Choices.capacity_for(self, spare: Int, levels: Levels = max_nesting)
 
     match next {
       :run(:listed(frontier)) => capacity = frontier.capacity_for(capacity)
-      :run(:repetition(body, count)) =>
+      :run(:repetition(body, count, _)) =>
         capacity = body.capacity_for_rounds(count, capacity, levels - 1)
       :run(:sequence(first, second)) => {
         proof need_is_in_range(second.value, 1, capacity)
@@ -219,7 +264,7 @@ internal spec fn Choices.need_of_rounds(self, count: Int, spare: Int) -> Int {
     :listed(frontier) => frontier.need(spare)
     :sequence(first, second) => first.need_of_rounds(1, second.need_of_rounds(1, spare))
     :either(one, other) => min(one.need_of_rounds(1, spare), other.need_of_rounds(1, spare))
-    :repetition(body, rounds) => body.need_of_rounds(rounds, spare)
+    :repetition(body, rounds, _) => body.need_of_rounds(rounds, spare)
   }
 }
 
@@ -231,6 +276,6 @@ internal spec fn Choices.extent(self) -> Extent {
     :listed(frontier) => frontier.extent()
     :sequence(first, second) => first.extent().then(second.extent())
     :either(one, other) => one.extent().or(other.extent())
-    :repetition(body, rounds) => body.extent().repeated(rounds)
+    :repetition(body, rounds, _) => body.extent().repeated(rounds)
   }
 }

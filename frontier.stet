@@ -74,7 +74,8 @@ internal fn Frontier.or(self, other: Frontier) -> Frontier {
     result.need(spare.amount) == min(@need(spare.amount), other.need(spare.amount))
   }
 
-  var candidates = copy @outcomes + copy other.outcomes
+  var candidates = copy @outcomes
+  candidates.extend(other.outcomes)
   candidates.sort_with((a, b) => a.net < b.net or (a.net == b.net and a.peak < b.peak))
 
   unbeaten(candidates)

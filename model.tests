@@ -162,6 +162,35 @@ test "a body that's regrouped partway gives what going through each round would"
   expect body.regrouped(limit: 8).repeated(300, limit: 0).capacity_for(0) == capacity
 }
 
+// A loop of a few random alternatives, both as it's usually kept and with nothing listed.
+fn random_loop(edit rng: random.Rng) -> (Choices, Choices) {
+  var round = Choices.of(Outcome { peak: 6, net: rng.below(9) - 2 })
+  for _ in 0..rng.below(3) {
+    peak = 3 + rng.below(1 << rng.below(16))
+    round = round.or(Choices.of(Outcome { peak, net: rng.below(7) - 3 }))
+  }
+
+  (inner, outer) = (1 + rng.below(200), 1 + rng.below(3))
+  (round.repeated(inner).repeated(outer), round.repeated(inner * outer, limit: 0))
+}
+
+test "loops that are listed when they're joined have the needs that walking finds" (seed: u64) {
+  var rng = random.new(seed), (work, walked) = random_loop(edit rng)
+  for _ in 0..8 {
+    (part, walked_part) = random_loop(edit rng)
+    (work, walked) = match rng.below(3) {
+      0 => (work.then(part), walked.then(walked_part, limit: 0))
+      1 => (part.then(work), walked_part.then(walked, limit: 0))
+      else => (work.or(part), walked.or(walked_part, limit: 0))
+    }
+
+    for power in 0..12 {
+      spare = rng.below(3.pow(power))
+      expect work.capacity_for(spare) == walked.capacity_for(spare)
+    }
+  }
+}
+
 test "work that would be too large without its sharing isn't regrouped" {
   var work = tradeoff(1_000_000).repeated(1000).then(tradeoff(7))
   for _ in 0..40 { work = work.then(work, limit: 0) }

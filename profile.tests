@@ -142,6 +142,13 @@ test "work with a thousand tradeoffs can be reused in every branch without slowi
   expect work.best_peak() == 2102
 }
 
+test "a loop that isn't stored as a list can be reused in every branch too" {
+  var work = tradeoff(1_000_000).repeated(each(64, 2000))
+  best_peak = work.best_peak()
+  for _ in 0..100 { work = work.or(work.then(Profile.of([5, -4]))) }
+  expect work.best_peak() == best_peak
+}
+
 test "a long chain of parts doesn't overflow the stack" {
   var work = tradeoff(1_000_000).repeated(1_000_000)
   step = Profile.of([1])
@@ -156,7 +163,7 @@ fn stored_outcomes(work: Profile) -> Int {
     match part {
       :listed(frontier) => total += frontier.size()
       :sequence(a, b) | :either(a, b) => pending.extend([a.value, b.value])
-      :repetition(body, _) => pending.push(body.value)
+      :repetition(body, _, _) => pending.push(body.value)
     }
   }
 

@@ -3,7 +3,7 @@
 part of choices
 
 // The result shares nothing, so a tree with more parts and outcomes than this is left as it is.
-const most_regrouped = 1 << 22
+const most_regrouped = 1 << 23
 
 // How far down a tree to look for a list to add to. That's far enough for work that grows at its
 // start, at its end and in its alternatives, in any order.
@@ -37,10 +37,6 @@ internal fn Choices.regrouped(self, limit: Size) -> Choices {
     room -= 1
     if not is_done {
       match part {
-        :listed(frontier) => {
-          room -= frontier.size()
-          is_done = true
-        }
         :sequence(first, second) => {
           parents.push(:before(second.value))
           part = first.value
@@ -49,9 +45,17 @@ internal fn Choices.regrouped(self, limit: Size) -> Choices {
           parents.push(:before_alternative(other.value))
           part = one.value
         }
-        :repetition(body, rounds) => {
+        :repetition(body, rounds, none) => {
           parents.push(:repeats(rounds))
           part = body.value
+        }
+        :repetition(_, _, some(size)) => {
+          room -= size
+          is_done = true
+        }
+        :listed(frontier) => {
+          room -= frontier.size()
+          is_done = true
         }
       }
 
@@ -73,7 +77,7 @@ internal fn Choices.regrouped(self, limit: Size) -> Choices {
       :after_alternative(one) => part = merged_choice(one, part, limit)
         else merged_choice(part, one, limit)
         else one.or(part, limit)
-      :repeats(rounds) => part = :repetition(Frozen.of(part), rounds)
+      :repeats(rounds) => part = :repetition(Frozen.of(part), rounds, none)
     }
   }
 
@@ -97,15 +101,15 @@ fn merged_sequence(
   if first.can_list_with(second, limit) { return first.then(second, limit) }
   if reach == 0 { return none }
   match (first, second) {
-    (:sequence(a, b), :listed(_)) =>
+    (:sequence(a, b), _) if second.size() is not none =>
       :sequence(a, Frozen.of(try merged_sequence(b.value, second, limit, reach - 1)))
-    (:listed(_), :sequence(a, b)) =>
+    (_, :sequence(a, b)) if first.size() is not none =>
       :sequence(Frozen.of(try merged_sequence(first, a.value, limit, reach - 1)), b)
-    (:either(a, b), :listed(_)) => :either(
+    (:either(a, b), _) if second.size() is not none => :either(
       Frozen.of(try merged_sequence(a.value, second, limit, reach - 1)),
       Frozen.of(try merged_sequence(b.value, second, limit, reach - 1)),
     )
-    (:listed(_), :either(a, b)) => :either(
+    (_, :either(a, b)) if first.size() is not none => :either(
       Frozen.of(try merged_sequence(first, a.value, limit, reach - 1)),
       Frozen.of(try merged_sequence(first, b.value, limit, reach - 1)),
     )
@@ -125,10 +129,6 @@ fn merged_choice(choice: Choices, added: Choices, limit: Size) -> Choices? {
   none
 }
 
-fn Choices.can_list_with(self, other: Choices, limit: Size) -> Bool {
-  self is :listed(a) and other is :listed(b) and a.size() + b.size() <= limit
-}
-
 // The claims above are written in these terms.
 
 // Whether the walk would find the same needs in this, with no larger numbers or deeper recursion.
@@ -144,7 +144,7 @@ spec fn Parent.around(self, part: Choices) -> Choices {
     :after(first) => :sequence(Frozen.of(first), Frozen.of(part))
     :before_alternative(other) => :either(Frozen.of(part), Frozen.of(other))
     :after_alternative(one) => :either(Frozen.of(one), Frozen.of(part))
-    :repeats(rounds) => :repetition(Frozen.of(part), rounds)
+    :repeats(rounds) => :repetition(Frozen.of(part), rounds, none)
   }
 }
 

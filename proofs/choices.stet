@@ -6,7 +6,7 @@ spec fn Choices.depth(self) -> Int {
   match self {
     :listed(_) => 0
     :sequence(a, b) | :either(a, b) => 1 + max(a.depth(), b.depth())
-    :repetition(body, _) => 1 + body.depth()
+    :repetition(body, _, _) => 1 + body.depth()
   }
 }
 
@@ -17,7 +17,7 @@ spec fn Choices.nesting(self) -> Int {
   match self {
     :listed(_) => 0
     :sequence(a, b) | :either(a, b) => max(a.nesting(), b.nesting())
-    :repetition(body, _) => 1 + body.nesting()
+    :repetition(body, _, _) => 1 + body.nesting()
   }
 }
 
@@ -30,7 +30,7 @@ spec fn Choices.passes(self) -> Int {
   claim result >= 1
 
   match self {
-    :listed(_) | :repetition(_, _) => 1
+    :listed(_) | :repetition(_, _, _) => 1
     :sequence(first, second) => 1 + first.passes() + second.passes()
     :either(one, other) => 3 + one.passes() + other.passes()
   }
@@ -77,11 +77,11 @@ proof fn rounds_split(body: Choices, earlier: Int, later: Int, spare: Int) {
 
 proof fn rounds_multiply(work: Choices, count: Int, spare: Int) {
   require count >= 0
-  claim if work is :repetition(body, rounds) {
+  claim if work is :repetition(body, rounds, _) {
     work.need_of_rounds(count, spare) == body.need_of_rounds(rounds * count, spare)
   }
 
-  if count > 0 and work is :repetition(body, rounds) {
+  if count > 0 and work is :repetition(body, rounds, _) {
     rounds_multiply(work, count - 1, spare)
     rounds_split(body.value, rounds, rounds * (count - 1), spare)
   }
@@ -112,7 +112,7 @@ proof fn need_rises_slowly(work: Choices, count: Int, low: Int, high: Int) {
         need_rises_slowly(one.value, 1, low, high)
         need_rises_slowly(other.value, 1, low, high)
       }
-      :repetition(body, rounds) => need_rises_slowly(body.value, rounds, low, high)
+      :repetition(body, rounds, _) => need_rises_slowly(body.value, rounds, low, high)
     }
   }
 }
