@@ -11,7 +11,7 @@ import ./bounds { Count }
 import ./extent { Extent, repeats_split }
 import ./frontier { Frontier, Outcome, Spare }
 
-part regrouping, proofs/choices, proofs/walk_fits
+part listing, regrouping, proofs/choices, proofs/walk_fits
 
 internal type Choices =
   | listed(Frozen<Frontier>)
@@ -46,7 +46,9 @@ internal fn Choices.then(self, next: Choices, limit: Size = default_limit) -> Ch
   claim if limit >= 3 and @is_shallow() and next.is_shallow() { result.is_shallow() }
   claim every spare: Spare { result.need(spare.amount) == @need(next.need(spare.amount)) }
 
-  if @can_list_with(next, limit) and @list() is some(a) and next.list() is some(b) {
+  if @can_list_with(next, limit)
+      and @list_before(next) is some(a)
+      and next.list_after(a.value) is some(b) {
     return :listed(Frozen.of(a.then(b.value)))
   }
 
@@ -109,33 +111,6 @@ internal fn Choices.repeated(self, count: Count, limit: Size = default_limit) ->
   }
 
   :repetition(Frozen.of(body), rounds, none)
-}
-
-// How many outcomes the work has, if they're listed or can be.
-fn Choices.size(self) -> Size? {
-  match self {
-    :listed(frontier) => frontier.size()
-    :repetition(_, _, size) => size
-    :sequence(_, _) | :either(_, _) => none
-  }
-}
-
-fn Choices.can_list_with(self, other: Choices, limit: Size) -> Bool {
-  @size() is some(size) and other.size() is some(other_size) and size + other_size <= limit
-}
-
-fn Choices.list(self) -> Frozen<Frontier>? {
-  proved require @extent().fits()
-  claim if result is some(all) { all.extent().is_within(@extent()) }
-  claim if result is some(all) {
-    every spare: Spare { all.need(spare.amount) == @need(spare.amount) }
-  }
-
-  match self {
-    :listed(frontier) => frontier
-    :repetition(:listed(round), rounds, _) => Frozen.of(try round.repeated(rounds, default_limit))
-    else => none
-  }
 }
 
 type Pending = run(Choices) | try_instead(Choices, Int) | keep_if_lower(Int)

@@ -22,6 +22,9 @@ internal fn Frontier.of(outcome: Outcome) -> Frontier {
 
 internal fn Frontier.size(self) -> Size { @outcomes.size }
 
+// The outcome with the lowest net.
+internal fn Frontier.leanest(self) -> Outcome { @outcomes[0] }
+
 // The least capacity in which the work can run and still have `spare` free at the end.
 internal fn Frontier.capacity_for(self, spare: Int) -> Int {
   proved require @extent().has_room_for(spare)

@@ -189,6 +189,11 @@ test "loops that are listed when they're joined have the needs that walking find
       expect work.capacity_for(spare) == walked.capacity_for(spare)
     }
   }
+
+  // Regrouping lists them too.
+  (last, walked_last) = random_loop(edit rng)
+  expect work.then(last, limit: 0).regrouped(limit: 10_000).capacity_for(0)
+    == walked.then(walked_last, limit: 0).capacity_for(0)
 }
 
 test "work that would be too large without its sharing isn't regrouped" {

@@ -1,4 +1,4 @@
-// Times the best peak of large batches that are repeated, and fails if one is slow or wrong.
+// Times the best peak of large batches, and fails if one is slow or wrong.
 
 import random
 import usage { Profile, TooLarge }
@@ -111,7 +111,26 @@ fn check_random_batch(seed: u64) {
   if peak != best_peak { panic("the best peak should be {best_peak}") }
 }
 
+fn check_loops() {
+  afresh = timed_best_peak("100,000 loops of 2,000 rounds", () => {
+    var work = Profile.of([])
+    for _ in 0..100_000 { work = work.then(file(1_000_000).repeated(2000)) }
+    if work.worst_peak() != 400_999_998 { panic("the worst peak is wrong") }
+    work
+  })
+
+  reused = timed_best_peak("one loop, 1,000,000 times on each side of a higher peak", () => {
+    part = file(1_000_000).repeated(4000)
+    var work = Profile.of([1 << 40, -(1 << 40)])
+    for _ in 0..1_000_000 { work = part.then(work).then(part) }
+    work
+  })
+
+  if afresh != 200_500_000 or reused != (1 << 40) + 4_000_000_000 { panic("a best peak is wrong") }
+}
+
 fn main() {
+  check_loops()
   for seed in 0..24 { check_random_batch(u64(seed)) }
 
   files = List.filled_by(30_000, at => file((at + 1) * 1_000_000))

@@ -1,5 +1,5 @@
 #!/bin/sh
-# Finds the best peak of repeated batches with tens of thousands of parts, in an optimized build.
+# Finds the best peak of batches with tens of thousands of parts, in an optimized build.
 set -eu
 
 folder=$(mktemp -d)

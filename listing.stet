@@ -1,0 +1,85 @@
+// Lists the outcomes of a part that's being joined, if it isn't already stored that way.
+
+part of choices
+
+// How many outcomes the work has, if they're listed or can be.
+fn Choices.size(self) -> Size? {
+  match self {
+    :listed(frontier) => frontier.size()
+    :repetition(_, _, size) => size
+    :sequence(_, _) | :either(_, _) => none
+  }
+}
+
+fn Choices.can_list_with(self, other: Choices, limit: Size) -> Bool {
+  @size() is some(size) and other.size() is some(other_size) and size + other_size <= limit
+}
+
+fn Choices.list(self) -> Frozen<Frontier>? {
+  proved require @extent().fits()
+  claim if result is some(all) { all.extent().is_within(@extent()) }
+  claim if result is some(all) {
+    every spare: Spare { all.need(spare.amount) == @need(spare.amount) }
+  }
+
+  match self {
+    :listed(frontier) => frontier
+    :repetition(:listed(round), rounds, _) => Frozen.of(try round.repeated(rounds, default_limit))
+    else => none
+  }
+}
+
+// Listing a loop can take a hundred times as long as joining it to a much higher peak. But then
+// only its lowest net matters, so these two leave out its other outcomes.
+
+fn Choices.list_before(self, next: Choices) -> Frozen<Frontier>? {
+  proved require @extent().then(next.extent()).fits()
+  claim if result is some(kept) { kept.extent().is_within(@extent()) }
+  claim if result is some(kept) {
+    every spare: Spare {
+      kept.need(next.need(spare.amount)) == @need(next.need(spare.amount))
+    }
+  }
+
+  if @leanest() is some(lean)
+      and next is :listed(later)
+      and lean.peak - lean.net <= later.capacity_for(0) {
+    return Frozen.of(Frontier.of(lean))
+  }
+
+  @list()
+}
+
+fn Choices.list_after(self, earlier: Frontier) -> Frozen<Frontier>? {
+  proved require earlier.extent().then(@extent()).fits()
+  claim if result is some(kept) { kept.extent().is_within(@extent()) }
+  claim if result is some(kept) {
+    every spare: Spare {
+      earlier.need(kept.need(spare.amount)) == earlier.need(@need(spare.amount))
+    }
+  }
+
+  if @leanest() is some(lean) and earlier.capacity_for(lean.peak) == earlier.capacity_for(0) {
+    return Frozen.of(Frontier.of(lean))
+  }
+
+  @list()
+}
+
+// A loop's outcome if every round leaves the least in use.
+fn Choices.leanest(self) -> Outcome? {
+  proved require @extent().fits()
+  claim if result is some(lean) {
+    lean.is_possible() and lean.net == @extent().min_net and lean.peak <= @extent().highest
+  }
+
+  claim if result is some(lean) {
+    every spare: Spare {
+      @need(spare.amount) <= max(lean.peak, lean.net + spare.amount)
+    }
+  }
+
+  :repetition(:listed(round), rounds, _) = self else return none
+  one = round.leanest()
+  Outcome { peak: one.peak + (rounds - 1) * max(one.net, 0), net: rounds * one.net }
+}
