@@ -180,6 +180,33 @@ test "an urgent task still pauses if one turn would raise the peak" {
   expect plan.has_totals(best: 10, worst: 18, net: 9)
 }
 
+test "an urgent task that can't go first goes as early as it can" {
+  scripts: List<List<Int>> = [[450, -450], [-100]]
+  render: List<Int> = [500, -500]
+  plan = plan_of(scripts + List.filled(200, render), urgent: 0)
+  expect plan.turns[..2] == [Turn { task: 1, from: 0, to: 1 }, Turn { task: 0, from: 0, to: 2 }]
+  expect plan.turns[2..] == List.filled_by(200, at => Turn { task: at + 2, from: 0, to: 2 })
+  expect plan.has_totals(best: 400, worst: 100_450, net: -100)
+}
+
+test "an urgent task may divide another task's turn" {
+  plan = plan_of([[20, -19], [500, -500, 300, -300]], urgent: 0)
+  expect plan.turns_text() == "1: 0..2, 0: 0..2, 1: 2..4"
+  expect plan.has_totals(best: 500, worst: 520, net: 1)
+}
+
+test "an urgent task that can't go first still runs in one turn" {
+  plan = plan_of([[9, -9, 4, -3], [10, -10], [6, -6]], urgent: 0)
+  expect plan.turns_text() == "1: 0..2, 0: 0..4, 2: 0..2"
+  expect plan.has_totals(best: 10, worst: 25, net: 1)
+}
+
+test "an urgent task runs last if any earlier place would raise the peak" {
+  plan = plan_of([[20, -19], [500, -500], [500, -500]], urgent: 0)
+  expect plan.turns_text() == "1: 0..2, 2: 0..2, 0: 0..2"
+  expect plan.has_totals(best: 500, worst: 1020, net: 1)
+}
+
 test "the peaks are the extremes over every interleaving" (seed: u64) {
   var rng = random.new(seed), scripts = List<List<Int>>()
   reach = 1 + rng.below(20)
