@@ -242,7 +242,7 @@ fn model_span(script: [Int]) -> Int {
 fn expect_exact(scripts: [List<Int>]) {
   tasks = scripts.map(script => Task.of(script))
   plan = SideBySide.of(tasks)
-  expect plan.owners() == owners_by_rule(tasks)
+  expect plan.owners() == owners_by_rule(tasks).flat_map(hill => hill)
 
   var known = Map<List<Int>, Peaks>()
   peaks = search(scripts, List.filled(scripts.size, 0), 0, edit known)
@@ -257,9 +257,30 @@ fn expect_exact(scripts: [List<Int>]) {
     done[urgent] = script.size
     fits_first = (every steps in 0..=script.size { script[..steps].sum() <= peaks.best })
       and search(scripts, done, script.sum(), edit known).best <= peaks.best
-    expect hurried.owners()
-      == if fits_first { owners_if_first(tasks, urgent) } else { plan.owners() }
+    placings = owners_at_each_place(tasks, urgent)
+    if fits_first { expect hurried.owners() == placings[0] }
+
+    earliest = placings.first_where(owners => peak_with(scripts, owners) == peaks.best)
+    expect hurried.owners() == (earliest else plan.owners())
+    expect wait_of(hurried.owners(), urgent) <= wait_of(plan.owners(), urgent)
   }
+}
+
+fn peak_with(scripts: [List<Int>], owners: [Size]) -> Int {
+  var done = List.filled(scripts.size, 0), level = 0, peak = 0
+  for owner in owners {
+    level += scripts[owner][done[owner]]
+    done[owner] += 1
+    peak = max(peak, level)
+  }
+
+  peak
+}
+
+// How many of the others' steps run before a task ends.
+fn wait_of(owners: [Size], task: Size) -> Int {
+  end = owners.find_last_where(owner => owner == task) else return 0
+  owners[..end].count(owner => owner != task)
 }
 
 // The task that takes each step.
@@ -312,9 +333,9 @@ fn search(
   peaks
 }
 
-// The model of the order in NOTES.md, which gives the task that takes each step.
-fn owners_by_rule(tasks: [Task]) -> List<Size> {
-  var waiting = tasks.map(task => task.hills), owners = List<Size>()
+// The model of the order in NOTES.md, which gives the task that takes each step of each hill.
+fn owners_by_rule(tasks: [Task]) -> List<List<Size>> {
+  var waiting = tasks.map(task => task.hills), owners = List<List<Size>>()
   loop {
     var candidates = List<(Int, Int, Size)>()
     for at, hills in waiting {
@@ -323,13 +344,18 @@ fn owners_by_rule(tasks: [Task]) -> List<Size> {
     }
 
     (_, _, owner) = candidates.min() else return owners
-    owners.grow_by(waiting[owner].remove(0).step_count, owner)
+    owners.push(List.filled(waiting[owner].remove(0).step_count, owner))
   }
 }
 
-// The model of an urgent task that goes first. The others run as if it weren't in the list.
-fn owners_if_first(tasks: [Task], urgent: Size) -> List<Size> {
+// The model of an urgent task before, between and after the others' hills, from first to last. They
+// run as if it weren't in the list.
+fn owners_at_each_place(tasks: [Task], urgent: Size) -> List<List<Size>> {
   others = owners_by_rule(tasks[..urgent] + tasks[urgent + 1..])
-  List.filled(tasks[urgent].step_count, urgent)
-    + others.map(owner => Size(if owner < urgent { owner } else { owner + 1 }))
+    .map(hill => hill.map(owner => Size(if owner < urgent { owner } else { owner + 1 })))
+  List.filled_by(others.size + 1, place => {
+    others[..place].flat_map(hill => hill)
+      + List.filled(tasks[urgent].step_count, urgent)
+      + others[place..].flat_map(hill => hill)
+  })
 }
