@@ -43,12 +43,12 @@ A `Task` is a plain sequence, with no alternatives, so it can also run beside ot
 | `hills` | Its important peaks and valleys, as the stretches from one such valley to the next. |
 | `profile()` | The task as a profile. |
 | `SideBySide.of(tasks)` | The `profile` of the tasks running at once, and `turns`, an interleaving with the lowest peak. |
-| `SideBySide.with_urgent(tasks, urgent)` | The same, with one task first if the lowest peak allows it. |
+| `SideBySide.with_urgent(tasks, urgent)` | The same, with one task as early as the lowest peak allows. |
 
 Numbers are 64-bit Ints. A call fails with `TooLarge` if the highest and lowest possible use are more than 2^63 - 1 apart, or if a task has more steps than that. A negative count panics.
 
 ## An urgent task
-Name the task that you're waiting for by its position in the list, counted from 0. It runs first, in one turn, or gets no turn if it has no steps. The others follow in the order that they'd get without it, and keep their numbers. The profile doesn't change. A position that isn't in the list panics.
+Name the task that you're waiting for by its position in the list, counted from 0. It runs in one turn, as early as it can, or gets no turn if it has no steps. The other tasks' hills keep the order that they'd get without it, and the tasks keep their numbers. The profile doesn't change. A position that isn't in the list panics.
 
 ```stet
 import local/usage { SideBySide, Task }
@@ -62,7 +62,7 @@ fn main() {
 }
 ```
 
-**The turns never go above the best peak, even for an urgent task.** If running it first would, you get the same turns as from `SideBySide.of`. That can happen when it leaves something in use, or needs room that another task frees. For example, [5] still runs after [10, -10], since going first would use 15 and the best peak is 10. To tell whether it went first, check that the first turn is its own and ends at its `step_count`.
+**The turns never go above the best peak, even for an urgent task.** It takes the earliest place before, between or after the others' hills at which the whole interleaving still has the best peak, even if that divides another task's turn. So it may have to wait if it leaves something in use, or needs room that another task frees. For example, [20, -19] runs between the two hills of [500, -500, 300, -300], since going first would use 501 and the best peak is 500. If there's no such place, you get the same turns as from `SideBySide.of`, in which it may pause. Either way, no more of the others' steps run before it ends than if you hadn't named it.
 
 ## A pool of workers
 A `Queue` says what its jobs need when a few workers run them. Jobs are handed out in order, each to a free worker, and a worker may pause for any time. What a job hasn't released stays in use after it ends.

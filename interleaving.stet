@@ -35,26 +35,6 @@ internal fn push_turn(edit turns: List<Turn>, turn: Turn, tasks: ProofOnly<List<
   }
 }
 
-// Runs all of one task first, and leaves the other tasks' steps in their order.
-internal fn move_to_front(tasks: [Task], turns: [Turn], task: Size) -> List<Turn> {
-  proved require keeps_order(tasks, turns), task < tasks.size
-  claim result == all_at_once(tasks, task) + without_task(turns, task)
-
-  var moved = List<Turn>()
-  moved.reserve(turns.size)
-  step_count = tasks[task].step_count
-  if step_count > 0 { moved.push(Turn { task, from: 0, to: step_count }) }
-  for at, turn in turns {
-    invariant moved == all_at_once(tasks, task) + without_task(turns[..at], task)
-
-    proof prefix_keeps_order(tasks, turns, at + 1)
-    proof moving_keeps_order(tasks, turns[..at], task)
-    if turn.task != task { push_turn(edit moved, turn, proof_only(tasks)) }
-  }
-
-  moved
-}
-
 // Any number of turns, even more than a program could hold.
 pub spec data Schedule { turns: List<Turn> }
 

@@ -5,13 +5,14 @@ import ./extent { Extent }
 import ./hill { Hill, hill_in_outline, outline_prefix, outlines, ranks_rise, steps_in }
 import ./interleaving {
   Schedule, Turn, all_at_once, extremes_are_reached, has_peak, in_use, is_interleaving,
-  is_usual_order, keeps_order, level_at, levels_add_up, move_to_front, moving_keeps_order,
-  nets_add_up, none_is_overtaken, orders_are_the_same, others_take_a_turn, peaks_add_up, push_turn,
-  replay, runs_hills_in_order, steps_done, takes_longest_turns, valleys_add_up, without_task,
+  is_usual_order, keeps_order, level_at, levels_add_up, moving_keeps_order, nets_add_up,
+  none_is_overtaken, orders_are_the_same, peaks_add_up, push_turn, replay, runs_hills_in_order,
+  steps_done, takes_longest_turns, valleys_add_up, without_task,
 }
 import ./profile { Profile }
 import ./run { peak_of, peak_of_joined, span_of, valley_of }
 import ./task { Task }
+import ./urgent { Leg, earliest_place, is_earliest, is_hill_by_hill, joined, move_to, wait_of }
 import ./work { Work, stays_in }
 
 part proofs/lowest_peak, proofs/parallel, proofs/ties
@@ -67,7 +68,7 @@ pub fn SideBySide.of(tasks: [Task]) -> SideBySide fails TooLarge {
 
   proof extent_of_tasks(tasks)
   bounds = bounds_together(tasks)
-  (turns, best_peak, _) = take_turns(tasks, hills_by_rank(tasks), urgent: none)
+  (turns, best_peak, _) = take_turns(tasks, hills_by_rank(tasks), keeps_legs: false)
   prove every order: Schedule {
     if is_interleaving(tasks, order.turns) {
       peak_of(replay(tasks, order.turns)) <= bounds.highest
@@ -81,8 +82,8 @@ pub fn SideBySide.of(tasks: [Task]) -> SideBySide fails TooLarge {
   SideBySide { profile: Profile.with_fixed_net(bounds, best_peak, proof_only(whole)), turns }
 }
 
-// Like `of`, but the task at the position `urgent` runs first, in one turn. If that would go above
-// the best peak, the turns are the same as with no urgent task.
+// Like `of`, but the task at the position `urgent` runs in one turn, at the earliest place among
+// the others' hills that keeps the best peak. If there's none, the turns are the same as from `of`.
 pub fn SideBySide.with_urgent(tasks: [Task], urgent: Int) -> SideBySide fails TooLarge {
   require 0 <= urgent < tasks.size
 
@@ -99,23 +100,31 @@ pub fn SideBySide.with_urgent(tasks: [Task], urgent: Int) -> SideBySide fails To
   }
 
   claim if succeeds {
+    any hills: Schedule {
+      is_hill_by_hill(tasks, hills.turns)
+        and is_usual_order(tasks, joined(hills.turns))
+        and is_earliest(tasks, hills.turns, urgent, result.turns)
+    }
+  }
+
+  claim if succeeds {
     every usual: Schedule {
       if is_usual_order(tasks, usual.turns) {
-        best_peak = peak_of(replay(tasks, usual.turns))
-        moved = all_at_once(tasks, urgent) + without_task(usual.turns, urgent)
-        result.turns == if has_peak(tasks, moved, best_peak) { moved } else { usual.turns }
+        others = without_task(usual.turns, urgent)
+        first = all_at_once(tasks, urgent) + others
+        without_task(result.turns, urgent) == others
+          and wait_of(result.turns, urgent) <= wait_of(usual.turns, urgent)
+          and if has_peak(tasks, first, peak_of(replay(tasks, usual.turns))) {
+            result.turns == first
+          }
       }
     }
   }
 
   proof extent_of_tasks(tasks)
   bounds = bounds_together(tasks)
-  (turns, best_peak, others_peak) = take_turns(tasks, hills_by_rank(tasks), urgent)
+  (turns, best_peak, legs) = take_turns(tasks, hills_by_rank(tasks), keeps_legs: true)
   proof need_of_tasks(tasks, Schedule { turns })
-  proof moving_keeps_order(tasks, turns, urgent)
-  proof peak_of_joined(tasks[urgent].changes, replay(tasks, without_task(turns, urgent)))
-  spec moved = Schedule { turns: all_at_once(tasks, urgent) + without_task(turns, urgent) }
-  prove is_interleaving(tasks, moved.turns) and peak_of(replay(tasks, moved.turns)) >= best_peak
   prove every usual: Schedule {
     if is_usual_order(tasks, usual.turns) { usual.turns == turns }
   } by {
@@ -123,16 +132,8 @@ pub fn SideBySide.with_urgent(tasks: [Task], urgent: Int) -> SideBySide fails To
   }
 
   profile = Profile.with_fixed_net(bounds, best_peak, proof_only(whole))
-  if not can_go_first(tasks[urgent], others_peak, best_peak) {
-    return SideBySide { profile, turns }
-  }
-
-  SideBySide { profile, turns: move_to_front(tasks, turns, urgent) }
-}
-
-// Whether the task stays within the best peak, and so do the others on top of what it leaves.
-fn can_go_first(task: Task, others_peak: Int, best_peak: Int) -> Bool {
-  task.peak() <= best_peak and i128(task.net()) + others_peak <= best_peak
+  place = earliest_place(tasks, legs, urgent, best_peak) else return SideBySide { profile, turns }
+  SideBySide { profile, turns: move_to(tasks, legs, urgent, place) }
 }
 
 // The distance from every task being at its lowest to every task being at its highest.
@@ -176,19 +177,18 @@ fn hills_by_rank(tasks: [Task]) -> List<Entry> {
 
 data Progress { hills: Size = 0, steps: Int = 0 }
 
-// Runs the hills in the queue's order. Returns the turns, their peak, and the peak that they'd have
-// without the urgent task, which is found here because a second pass over the hills would be slow.
-fn take_turns(tasks: [Task], queue: [Entry], urgent: Int?) -> (List<Turn>, Int, Int) {
+// Runs the hills in the queue's order. Returns the turns, their peak, and the legs if they're
+// wanted. Those are kept here because looking up each hill a second time would be slow.
+fn take_turns(tasks: [Task], queue: [Entry], keeps_legs: Bool) -> (List<Turn>, Int, List<Leg>) {
   proved require has_every_hill(queue, tasks), is_by_rank(queue, tasks), has_ties_by_task(queue)
   proved require total_extent(tasks).fits()
   claim is_interleaving(tasks, result.0) and result.1 == peak_of(replay(tasks, result.0))
   claim is_unavoidable(tasks, result.1)
   claim runs_hills_in_order(tasks, result.0) and takes_longest_turns(result.0)
-  claim keeps_order(tasks, without_task(result.0, urgent))
-    and result.2 == peak_of(replay(tasks, without_task(result.0, urgent)))
 
   var progress = List.filled(tasks.size, Progress {}), turns = List<Turn>(), level = 0, peak = 0
-  var others_level = 0, others_peak = 0
+  var legs = List<Leg>()
+  if keeps_legs { legs.reserve(queue.size) }
   for at, entry in queue {
     invariant follows(tasks, queue[..at], turns)
     invariant every task in 0..tasks.size {
@@ -197,8 +197,6 @@ fn take_turns(tasks: [Task], queue: [Entry], urgent: Int?) -> (List<Turn>, Int, 
     }
 
     invariant level == replay(tasks, turns).sum() and peak == peak_of(replay(tasks, turns))
-    invariant others_level == replay(tasks, without_task(turns, urgent)).sum()
-    invariant others_peak == peak_of(replay(tasks, without_task(turns, urgent)))
 
     // Every interleaving goes at least this high. proofs/lowest_peak.stet says why.
     invariant is_unavoidable(tasks, peak)
@@ -215,25 +213,16 @@ fn take_turns(tasks: [Task], queue: [Entry], urgent: Int?) -> (List<Turn>, Int, 
     proof queue_lets_none_overtake(tasks, queue, at, turns)
     proof peaks_add_up(tasks, turns)
     proof valleys_add_up(tasks, turns)
-    proof {
-      others_take_a_turn(tasks, before, turn, urgent)
-      peak_of_joined(replay(tasks, without_task(before, urgent)), task.changes[turn.from..turn.to])
-      peaks_add_up(tasks, without_task(turns, urgent))
-      valleys_add_up(tasks, without_task(turns, urgent))
-    }
 
     progress[entry.task] = Progress { hills: done.hills + 1, steps: turn.to }
     peak = max(peak, level + hill.peak)
     level += hill.net
-    if urgent != entry.task {
-      others_peak = max(others_peak, others_level + hill.peak)
-      others_level += hill.net
-    }
+    if keeps_legs { legs.push(Leg { turn, peak: hill.peak, net: hill.net }) }
   }
 
   prove every task in tasks { steps_in(task.hills, task.hills.size) == task.step_count } by {
     outline_prefix(task.hills, task.changes, 0)
   }
 
-  (turns, peak, others_peak)
+  (turns, peak, legs)
 }

@@ -262,7 +262,7 @@ fn expect_exact(scripts: [List<Int>]) {
 
     earliest = placings.first_where(owners => peak_with(scripts, owners) == peaks.best)
     expect hurried.owners() == (earliest else plan.owners())
-    expect wait_of(hurried.owners(), urgent) <= wait_of(plan.owners(), urgent)
+    expect steps_waited(hurried.owners(), urgent) <= steps_waited(plan.owners(), urgent)
   }
 }
 
@@ -278,7 +278,7 @@ fn peak_with(scripts: [List<Int>], owners: [Size]) -> Int {
 }
 
 // How many of the others' steps run before a task ends.
-fn wait_of(owners: [Size], task: Size) -> Int {
+fn steps_waited(owners: [Size], task: Size) -> Int {
   end = owners.find_last_where(owner => owner == task) else return 0
   owners[..end].count(owner => owner != task)
 }

@@ -13,6 +13,7 @@ import ./profile { Profile }
 import ./queue { Queue, Workers, in_sequence, one_worker_is_a_sequence, peak_rises_with_workers }
 import ./run { peak_is_highest_level, peak_of, peak_of_joined, span_of_joined }
 import ./task { Task }
+import ./urgent { wait_of }
 import ./work { Run }
 
 pub proof fn profile_covers_its_runs(profile: Profile, changes: [Int]) {
@@ -146,11 +147,11 @@ pub fn urgent_task_keeps_the_profile(tasks: [Task], urgent: Size) -> Bool {
   report_the_same(left, right)
 }
 
-pub proof fn urgent_task_goes_first_or_changes_nothing(tasks: [Task], urgent: Size) {
+pub proof fn urgent_task_never_waits_longer(tasks: [Task], urgent: Size) {
   require urgent < tasks.size
   claim if SideBySide.with_urgent(tasks, urgent) returns plan
       and SideBySide.of(tasks) returns usual {
-    all_at_once(tasks, urgent).is_prefix_of(plan.turns) or plan.turns == usual.turns
+    wait_of(plan.turns, urgent) <= wait_of(usual.turns, urgent)
   }
 }
 

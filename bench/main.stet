@@ -37,6 +37,13 @@ fn main() {
     SideBySide.of(List.filled(10, Task.of(swings(1_000_000)))).profile.best_peak()
   })
 
+  time("the same, with one that's urgent and can't go first", () => {
+    var tasks = List.filled(10, Task.of(swings(1_000_000)))
+    tasks.push(Task.of([250_000]))
+    tasks.push(Task.of([6_000_000, -6_000_000]))
+    SideBySide.with_urgent(tasks, urgent: 10).profile.best_peak()
+  })
+
   time("a task that's joined 1,000,000 times", () => {
     var task = Task.of([])
     for change in swings(1_000_000) { task = task.then(Task.of([change])) }

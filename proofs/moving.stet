@@ -2,14 +2,14 @@
 
 part of interleaving
 
-proof fn prefix_keeps_order(tasks: [Task], turns: [Turn], count: Int) {
+internal proof fn prefix_keeps_order(tasks: [Task], turns: [Turn], count: Int) {
   require keeps_order(tasks, turns), 0 <= count <= turns.size
   claim keeps_order(tasks, turns[..count])
 
   if count < turns.size { prefix_keeps_order(tasks, turns[..turns.size - 1], count) }
 }
 
-proof fn adding_keeps_order(tasks: [Task], turns: [Turn], turn: Turn) {
+internal proof fn adding_keeps_order(tasks: [Task], turns: [Turn], turn: Turn) {
   require keeps_order(tasks, turns), resumes(tasks, turns, turn)
 
   spec longer = with_turn(turns, turn)
@@ -36,24 +36,6 @@ internal proof fn removing_keeps_order(tasks: [Task], turns: [Turn], removed: In
     earlier = turns[..turns.size - 1]
     removing_keeps_order(tasks, earlier, removed)
   }
-}
-
-internal proof fn others_take_a_turn(tasks: [Task], turns: [Turn], turn: Turn, removed: Int?) {
-  require keeps_order(tasks, turns), resumes(tasks, turns, turn)
-
-  spec before = without_task(turns, removed)
-  spec after = without_task(with_turn(turns, turn), removed)
-  spec added = tasks[turn.task].changes[turn.from..turn.to]
-  claim keeps_order(tasks, before) and keeps_order(tasks, after)
-  claim if removed == turn.task {
-    after == before
-  } else {
-    replay(tasks, after) == replay(tasks, before) + added
-  }
-
-  removing_keeps_order(tasks, turns, removed)
-  prove after == if removed == turn.task { before } else { with_turn(before, turn) }
-  if removed != turn.task { adding_keeps_order(tasks, before, turn) }
 }
 
 internal proof fn others_can_follow(tasks: [Task], first: Size, rest: [Turn]) {

@@ -1,0 +1,97 @@
+// Moves an urgent task to the earliest place among the others' hills that keeps the best peak.
+
+import ./hill { steps_in }
+import ./interleaving {
+  Turn, all_at_once, has_peak, is_interleaving, keeps_order, push_turn, replay, with_turn,
+  without_task,
+}
+import ./run { peak_of }
+import ./task { Task }
+
+// One hill, as a turn of its own. A place is how many of these come before it in the usual order.
+internal data Leg { turn: Turn, peak: Int, net: Int }
+
+// The first place at which the whole of the urgent task can run, with no use above `best_peak`.
+internal fn earliest_place(tasks: [Task], legs: [Leg], urgent: Size, best_peak: Int) -> Size? {
+  task = tasks[urgent]
+  var place: Size? = if task.peak() <= best_peak { 0 } else { none }
+  var level = 0, can_wait = true
+  for at, leg in legs {
+    if leg.turn.task == urgent { continue }
+
+    // This hill has to fit on what the task leaves if that has run, and without it otherwise.
+    top = i128(level) + leg.peak
+    if top + task.net() > best_peak { place = none }
+    if top > best_peak { can_wait = false }
+
+    level += leg.net
+    if place is none and can_wait and i128(level) + task.peak() <= best_peak { place = at + 1 }
+  }
+
+  place
+}
+
+// Runs all of the urgent task at this place, and leaves the other tasks' steps in their order.
+internal fn move_to(tasks: [Task], legs: [Leg], urgent: Size, place: Size) -> List<Turn> {
+  var turns = List<Turn>()
+  for leg in legs[..place] {
+    if leg.turn.task != urgent { push_turn(edit turns, leg.turn, proof_only(tasks)) }
+  }
+
+  step_count = tasks[urgent].step_count
+  if step_count > 0 { turns.push(Turn { task: urgent, from: 0, to: step_count }) }
+  for leg in legs[place..] {
+    if leg.turn.task != urgent { push_turn(edit turns, leg.turn, proof_only(tasks)) }
+  }
+
+  turns
+}
+
+// The claims about an urgent task are written in these terms.
+
+// Whether the turns are an interleaving in which each turn runs exactly one hill.
+pub spec fn is_hill_by_hill(tasks: [Task], turns: [Turn]) -> Bool {
+  is_interleaving(tasks, turns) and every turn in turns { is_one_hill(tasks, turn) }
+}
+
+pub spec fn is_one_hill(tasks: [Task], turn: Turn) -> Bool {
+  turn.task < tasks.size and any at in 0..tasks[turn.task].hills.size {
+    turn.from == steps_in(tasks[turn.task].hills, at)
+      and turn.to == steps_in(tasks[turn.task].hills, at + 1)
+  }
+}
+
+// The same steps, with each task's neighboring turns made into one.
+pub spec fn joined(turns: [Turn]) -> [Turn] { without_task(turns, none) }
+
+// The other tasks' turns, with the whole of this task after those that were among the first
+// `place`.
+pub spec fn moved_to(tasks: [Task], turns: [Turn], task: Size, place: Int) -> [Turn] {
+  require task < tasks.size
+
+  if turns.size <= max(place, 0) { return without_task(turns, task) + all_at_once(tasks, task) }
+  earlier = moved_to(tasks, turns[..turns.size - 1], task, place)
+  last = turns[turns.size - 1]
+  if last.task == task { earlier } else { with_turn(earlier, last) }
+}
+
+// Whether `turns` has the task at the first place among the hills that keeps their peak, or leaves
+// the hills as they are if there's none.
+pub spec fn is_earliest(tasks: [Task], hills: [Turn], task: Size, turns: [Turn]) -> Bool {
+  require task < tasks.size, keeps_order(tasks, hills)
+
+  peak = peak_of(replay(tasks, hills))
+  first = range_list(0, hills.size + 1)
+    .find_where(place => has_peak(tasks, moved_to(tasks, hills, task, place), peak))
+  turns == if first is some(place) { moved_to(tasks, hills, task, place) } else { joined(hills) }
+}
+
+// How many of the other tasks' steps run before this one ends.
+pub spec fn wait_of(turns: [Turn], task: Int) -> Int {
+  last = turns.last() else return 0
+  if last.task == task { others_steps(turns, task) } else { wait_of(turns[..turns.size - 1], task) }
+}
+
+pub spec fn others_steps(turns: [Turn], task: Int) -> Int {
+  turns.sum(turn => if turn.task == task { 0 } else { turn.to - turn.from })
+}
