@@ -1,0 +1,42 @@
+// Times adding 300,000 pieces to the ends of tasks, and fails if that's slow or wrong.
+
+import usage { Task, TooLarge }
+
+const size = 300_000
+const time_limit = 1s
+
+fn add_to_end(edit task: Task, piece: Task) { task = task.then(piece) }
+
+fn time(title: Str, work: fn() fails TooLarge) {
+  start = Clock.monotonic()
+  work()
+  taken = Clock.monotonic() - start
+  Console.print("{title}: {taken.ms()} ms")
+  if taken > time_limit { panic("{title} took {taken}") }
+}
+
+fn check(task: Task, step_count: Int, hills: Int, peak: Int, net: Int) {
+  if (task.step_count, Int(task.hills.size), task.peak(), task.net())
+      != (step_count, hills, peak, net) {
+    panic("the task is wrong")
+  }
+}
+
+fn main() {
+  var task = Task.of([])
+  time("catching each refusal", () => {
+    for k in reverse 1..=size {
+      add_to_end(edit task, Task.of([k, -k])) catch _ { break }
+    }
+  })
+
+  check(task, step_count: 600_000, hills: 300_000, peak: 300_000, net: 0)
+
+  var tasks = List.filled(2, Task.of([]))
+  time("two tasks in a list", () => {
+    for k in reverse 1..=size { add_to_end(edit tasks[k % 2], Task.of([k, -k])) }
+  })
+
+  check(tasks[0], step_count: 300_000, hills: 150_000, peak: 300_000, net: 0)
+  check(tasks[1], step_count: 300_000, hills: 150_000, peak: 299_999, net: 0)
+}
