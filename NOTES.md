@@ -16,6 +16,7 @@ None.
 10. One worker gives the worst peak of a queue's jobs in sequence, and another worker never lowers it.
 11. Naming an urgent task never changes the profile's peaks or nets.
 12. An urgent task never raises the peak, and never has more of the others' steps run before it ends than if it hadn't been named.
+13. A refused addition to a task changes nothing.
 
 ## Other rules
 - A task may release more than it has taken, since a later part has to be able to release what an earlier part took. Use is counted from the start of the work, and may go below zero.

@@ -39,6 +39,7 @@ A `Task` is a plain sequence, with no alternatives, so it can also run beside ot
 | Call | What it gives |
 |-|-|
 | `Task.of(changes)`, `then`, `repeated` | A task. Its steps are numbered from 0, as if they were written out. |
+| `append(next)` | Nothing. It changes the task into what `then` would give. |
 | `peak()`, `net()`, `step_count` | Its totals. |
 | `hills` | Its important peaks and valleys, as the stretches from one such valley to the next. |
 | `profile()` | The task as a profile. |
@@ -46,6 +47,26 @@ A `Task` is a plain sequence, with no alternatives, so it can also run beside ot
 | `SideBySide.with_urgent(tasks, urgent)` | The same, with one task as early as the lowest peak allows. |
 
 Numbers are 64-bit Ints. A call fails with `TooLarge` if the highest and lowest possible use are more than 2^63 - 1 apart, or if a task has more steps than that. A negative count panics.
+
+## Building a long task
+Add to its end with `append`, which changes the task in place. It refuses what `then` would, for the same reason, and then leaves the task exactly as it was.
+
+```stet
+import local/usage { Task }
+
+fn main() {
+  var task = Task.of([])
+  for size in reverse 1..=300_000 {
+    task.append(Task.of([size, -size])) catch _ { break }  // Keep what has fitted so far.
+  }
+
+  Console.print("{task.step_count} steps, peak {task.peak()}")  // 600000 steps, peak 300000
+
+  var tasks = List.filled(2, Task.of([]))
+  for size in 1..=10 { tasks[size % 2].append(Task.of([size, -size])) }
+  Console.print("{tasks.map(each => each.peak())}")  // [10, 9]
+}
+```
 
 ## An urgent task
 Name the task that you're waiting for by its position in the list, counted from 0. It runs in one turn, as early as it can, or gets no turn if it has no steps. The other tasks' hills keep the order that they'd get without it, and the tasks keep their numbers. The profile doesn't change. A position that isn't in the list panics.
@@ -110,7 +131,7 @@ A repetition is never written out, so a count of 10^18 is fine. A million tasks 
 
 A queue's copies and workers aren't written out either, and its jobs' best peaks are never needed. With 100,000 entries, `most_workers` takes under a second, and each other question under 30 ms (bench/pool.stet).
 
-A task's `a.then(b)` goes through all of `b`'s hills, so build a long task by adding to its end.
+A task's `a.append(b)` goes through all of `b`'s hills, so build a long task by adding to its end. 300,000 pieces take about 20 ms (bench/tasks.stet). `a = a.then(b)` may also copy all of `a`'s hills, as it does if you catch its refusal or `a` is in a list.
 
 `best_peak` is usually a binary search. But once a part has more than about 1,300 ways to trade a higher peak for a lower net, it may walk the description instead. Nothing limits how long that takes, so don't call it on work from an untrusted source. The benchmark ends with three slow cases:
 - It visits a part once for each place that it's used. Its time doubles with each `a.then(b).or(a.then(c))` or `a.then(a)`, so write `a.then(b.or(c))` or `a.repeated(2)`.

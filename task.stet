@@ -45,26 +45,39 @@ pub fn Task.then(take self, next: Task) -> Task fails TooLarge {
   claim if fails reason { is_too_large(all, reason) }
   claim never panics
 
+  var joined = self
+  joined.append(next)
+  joined
+}
+
+// Adds the next task's steps to the end of this one, in place. If that's refused, nothing changes.
+pub fn Task.append(edit self, next: Task) fails TooLarge {
+  spec all = old @changes + next.changes
+  claim if succeeds { @changes == all } else { identical(self, old self) }
+  claim fails == (is_too_large(all, :amount) or is_too_large(all, :step_count))
+  claim if fails reason { is_too_large(all, reason) }
+  claim never panics
+
   spec earlier = @changes
   proof peak_of_joined(earlier, next.changes)
   proof valley_of_joined(earlier, next.changes)
   bounds = @bounds.then(next.bounds)
-  step_count = @step_count.checked_add(next.step_count) else fail :step_count
-  var hills = take @hills
+  @step_count = @step_count.checked_add(next.step_count) else fail :step_count
+  @bounds = bounds
   proof outline_prefix(next.hills, next.changes, 0)
   for at, hill in next.hills {
     proof hill_in_outline(next.hills, next.changes, at)
     spec start = steps_in(next.hills, at)
     proof span_of_stretch(all, 0, earlier.size + start + hill.step_count)
     push_hill(
-      edit hills,
+      edit @hills,
       hill,
       proof_only(earlier + next.changes[..start]),
       proof_only(next.changes[start..start + hill.step_count]),
     )
   }
 
-  Task { step_count, hills, bounds, changes: proof_only(earlier + next.changes) }
+  @changes = proof_only(earlier + next.changes)
 }
 
 // One task that has this one's steps `count` times over.

@@ -62,6 +62,41 @@ test "joined tasks can have as many steps and as wide a span as an Int allows, a
   expect Task.of([-1, 1]).then(Task.of([most])) fails :amount
 }
 
+test "adding pieces gives what their steps would together" (pieces: List<List<Change>>) {
+  var task = Task.of([])
+  for piece in pieces { task.append(task_of(piece)) }
+  expect_same(task, task_of(pieces.flat_map(piece => piece)))
+}
+
+test "a task can be added to itself, and a copy of it stays as it was" {
+  before = Task.of([9, -9, 4])
+  var task = copy before
+  task.append(task)
+  expect_same(task, Task.of([9, -9, 4, 9, -9, 4]))
+  expect_same(before, Task.of([9, -9, 4]))
+}
+
+test "an addition is refused for the reason that a join is, and changes nothing" {
+  most = Int.max_value()
+  before = Task.of([3, -3, 2, -1])
+  idle = Task.of([0]).repeated(most - 2)
+  (piece, reason) = each(
+    (Task.of([-most]), TooLarge.amount),
+    (Task.of([most]), TooLarge.amount),
+    (Task.of([9]).then(idle), TooLarge.step_count),
+    (Task.of([most]).then(idle), TooLarge.amount),
+  )
+
+  var task = copy before, refusals = List<TooLarge>()
+  _ = before.then(piece) catch e { refusals.push(e) }
+  task.append(piece) catch e { refusals.push(e) }
+  expect refusals == [reason, reason]
+  expect_same(task, before)
+
+  task.append(Task.of([5]))
+  expect_same(task, Task.of([3, -3, 2, -1, 5]))
+}
+
 test "a refusal says what was too large" {
   expect "{TooLarge.amount}" == "the highest and lowest use are more than 9223372036854775807 apart"
   expect "{TooLarge.step_count}" == "a task has more than 9223372036854775807 steps"

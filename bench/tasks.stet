@@ -5,8 +5,6 @@ import usage { Task, TooLarge }
 const size = 300_000
 const time_limit = 1s
 
-fn add_to_end(edit task: Task, piece: Task) { task = task.then(piece) }
-
 fn time(title: Str, work: fn() fails TooLarge) {
   start = Clock.monotonic()
   work()
@@ -26,15 +24,23 @@ fn main() {
   var task = Task.of([])
   time("catching each refusal", () => {
     for k in reverse 1..=size {
-      add_to_end(edit task, Task.of([k, -k])) catch _ { break }
+      task.append(Task.of([k, -k])) catch _ { break }
     }
   })
 
   check(task, step_count: 600_000, hills: 300_000, peak: 300_000, net: 0)
 
+  var refusal: TooLarge? = none
+  task.append(Task.of([-Int.max_value()])) catch reason { refusal = reason }
+  if refusal != :amount { panic("that should have been refused for its amounts") }
+  check(task, step_count: 600_000, hills: 300_000, peak: 300_000, net: 0)
+
+  task.append(Task.of([5]))
+  check(task, step_count: 600_001, hills: 300_001, peak: 300_000, net: 5)
+
   var tasks = List.filled(2, Task.of([]))
   time("two tasks in a list", () => {
-    for k in reverse 1..=size { add_to_end(edit tasks[k % 2], Task.of([k, -k])) }
+    for k in reverse 1..=size { tasks[k % 2].append(Task.of([k, -k])) }
   })
 
   check(tasks[0], step_count: 300_000, hills: 150_000, peak: 300_000, net: 0)
