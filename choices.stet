@@ -8,10 +8,10 @@
 // kilobytes. It's listed again whenever it's joined to something that it can share a list with.
 
 import ./bounds { Count }
-import ./extent { Extent, repeats_split }
-import ./frontier { Frontier, Outcome, Spare }
+import ./extent { Extent, repeats_split, repeats_stay_within }
+import ./frontier { Frontier, Outcome, Spare, leanest_bounds_the_need }
 
-part listing, regrouping, proofs/choices, proofs/walk_fits
+part listing, regrouping, proofs/choices, proofs/listing, proofs/regrouping, proofs/walk_fits
 
 internal type Choices =
   | listed(Frozen<Frontier>)
@@ -172,24 +172,29 @@ fn Choices.capacity_for_rounds(self, count: Count, spare: Int, levels: Levels) -
   while done < count {
     invariant 0 <= done <= count and capacity == @need_of_rounds(done, spare)
     invariant if last_added is some(last) { done > 0 and @adds(last, capacity - last) }
+    invariant body.can_replace(self) and 0 <= passes <= done
 
+    proof rounds_left_have_room(self, count, done, spare)
     if regrouping_limit(passes) is some(limit) { body = body.regrouped(limit) }
     passes += 1
 
-    proof rounds_left_have_room(self, count, done, spare)
-    proof need_is_in_range(self, 1, capacity)
+    proof need_is_in_range(body, 1, capacity)
+    proof replacing_keeps_need(body, self, 1, capacity)
 
     // An amount that's added twice running is the net of a real run. Multiples of any other
     // amount, such as the first round's peak, could overflow.
     added = body.capacity_for(capacity, levels) - capacity
-    proof steady_amount_is_a_net(self, added, capacity)
+    proof replacing_keeps_need(body, self, 1, capacity - added)
+    proof steady_amount_is_a_net(body, added, capacity)
+    proof repeats_stay_within(body.extent(), @extent(), count - done)
     rounds = if added == last_added {
       body.rounds_that_add(added, capacity, count - done, levels)
     } else {
       1
     }
 
-    proof steady_rounds(self, rounds, added, capacity)
+    proof steady_rounds(body, rounds, added, capacity)
+    proof replacing_keeps_need(body, self, rounds, capacity)
     proof rounds_split(self, rounds, done, spare)
     proof rounds_left_have_room(self, count, done + rounds, spare)
     capacity += rounds * added

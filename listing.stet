@@ -22,6 +22,7 @@ fn Choices.list(self) -> Frozen<Frontier>? {
     every spare: Spare { all.need(spare.amount) == @need(spare.amount) }
   }
 
+  proof loop_is_its_rounds(self)
   match self {
     :listed(frontier) => frontier
     :repetition(:listed(round), rounds, _) => Frozen.of(try round.repeated(rounds, default_limit))
@@ -44,6 +45,7 @@ fn Choices.list_before(self, next: Choices) -> Frozen<Frontier>? {
   if @leanest() is some(lean)
       and next is :listed(later)
       and lean.peak - lean.net <= later.capacity_for(0) {
+    proof leanest_is_enough_before(self, lean, next)
     return Frozen.of(Frontier.of(lean))
   }
 
@@ -60,6 +62,7 @@ fn Choices.list_after(self, earlier: Frontier) -> Frozen<Frontier>? {
   }
 
   if @leanest() is some(lean) and earlier.capacity_for(lean.peak) == earlier.capacity_for(0) {
+    proof leanest_is_enough_after(self, lean, earlier)
     return Frozen.of(Frontier.of(lean))
   }
 
@@ -69,17 +72,21 @@ fn Choices.list_after(self, earlier: Frontier) -> Frozen<Frontier>? {
 // A loop's outcome if every round leaves the least in use.
 fn Choices.leanest(self) -> Outcome? {
   proved require @extent().fits()
-  claim if result is some(lean) {
-    lean.is_possible() and lean.net == @extent().min_net and lean.peak <= @extent().highest
-  }
-
-  claim if result is some(lean) {
-    every spare: Spare {
-      @need(spare.amount) <= max(lean.peak, lean.net + spare.amount)
-    }
-  }
+  claim if result is some(lean) { lean.is_possible() and is_leanest(lean, self) }
 
   :repetition(:listed(round), rounds, _) = self else return none
+  proof loop_is_its_rounds(self)
+  proof leanest_bounds_the_need(round.value, rounds)
   one = round.leanest()
   Outcome { peak: one.peak + (rounds - 1) * max(one.net, 0), net: rounds * one.net }
+}
+
+// The claims above are written in these terms.
+
+spec fn is_leanest(outcome: Outcome, work: Choices) -> Bool {
+  outcome.net == work.extent().min_net
+    and outcome.peak <= work.extent().highest
+    and every spare: Spare {
+      work.need(spare.amount) <= max(outcome.peak, outcome.net + spare.amount)
+    }
 }

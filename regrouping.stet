@@ -34,6 +34,7 @@ internal fn Choices.regrouped(self, limit: Size) -> Choices {
   while room > 0 {
     invariant whole_of(parents, part).can_replace(self)
 
+    proof part_fits(parents, part)
     room -= 1
     if not is_done {
       match part {
@@ -62,7 +63,10 @@ internal fn Choices.regrouped(self, limit: Size) -> Choices {
       continue
     }
 
-    match parents.pop() else return part {
+    parent = parents.pop() else return part
+    spec unmerged = parent.around(part)
+    proof part_fits(parents, unmerged)
+    match parent {
       :before(second) => {
         parents.push(:after(part))
         part = second
@@ -79,6 +83,8 @@ internal fn Choices.regrouped(self, limit: Size) -> Choices {
         else one.or(part, limit)
       :repeats(rounds) => part = :repetition(Frozen.of(part), rounds, none)
     }
+
+    proof if is_done { whole_can_be_replaced(parents, part, unmerged) }
   }
 
   self
@@ -93,13 +99,21 @@ fn merged_sequence(
 ) -> Choices? {
   proved require first.extent().then(second.extent()).fits()
   claim if result is some(both) {
-    both.can_replace(:sequence(Frozen.of(first), Frozen.of(second)))
+    both.extent().is_within(first.extent().then(second.extent()))
+      and both.nesting() <= max(first.nesting(), second.nesting())
+  }
+
+  claim if result is some(both) {
+    every spare: Spare {
+      both.need(spare.amount) == first.need(second.need(spare.amount))
+    }
   }
 
   decreases reach
 
   if first.can_list_with(second, limit) { return first.then(second, limit) }
   if reach == 0 { return none }
+  proof choice_comes_second(first, second)
   match (first, second) {
     (:sequence(a, b), _) if second.size() is not none =>
       :sequence(a, Frozen.of(try merged_sequence(b.value, second, limit, reach - 1)))
@@ -119,6 +133,7 @@ fn merged_sequence(
 
 // Merges `added` into one of a choice's two alternatives.
 fn merged_choice(choice: Choices, added: Choices, limit: Size) -> Choices? {
+  proved require choice.extent().or(added.extent()).fits()
   claim if result is some(all) {
     all.can_replace(:either(Frozen.of(choice), Frozen.of(added)))
   }
@@ -136,19 +151,4 @@ internal spec fn Choices.can_replace(self, other: Choices) -> Bool {
   @extent().is_within(other.extent())
     and @nesting() <= other.nesting()
     and every spare: Spare { @need(spare.amount) == other.need(spare.amount) }
-}
-
-spec fn Parent.around(self, part: Choices) -> Choices {
-  match self {
-    :before(second) => :sequence(Frozen.of(part), Frozen.of(second))
-    :after(first) => :sequence(Frozen.of(first), Frozen.of(part))
-    :before_alternative(other) => :either(Frozen.of(part), Frozen.of(other))
-    :after_alternative(one) => :either(Frozen.of(one), Frozen.of(part))
-    :repeats(rounds) => :repetition(Frozen.of(part), rounds, none)
-  }
-}
-
-spec fn whole_of(parents: [Parent], part: Choices) -> Choices {
-  parent = parents.last() else return part
-  whole_of(parents[..parents.size - 1], parent.around(part))
 }

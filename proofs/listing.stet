@@ -1,0 +1,45 @@
+// Why a loop's list, or just its leanest outcome, can stand for it in a join.
+
+part of choices
+
+proof fn loop_is_its_rounds(work: Choices) {
+  claim if work is :repetition(:listed(round), rounds, _) {
+    every spare: Spare {
+      work.need(spare.amount) == round.need_of_rounds(rounds, spare.amount)
+    }
+  }
+
+  if work is :repetition(body, rounds, _) and body.value is :listed(round) {
+    prove every spare: Spare {
+      work.need(spare.amount) == round.need_of_rounds(rounds, spare.amount)
+    } by {
+      listed_rounds(body.value, rounds, spare.amount)
+    }
+  }
+}
+
+// The later work always needs so much free that the loop's peak doesn't count.
+proof fn leanest_is_enough_before(work: Choices, lean: Outcome, next: Choices) {
+  require is_leanest(lean, work), next is :listed(_), lean.peak - lean.net <= next.need(0)
+  claim every spare: Spare { next.need(spare.amount) >= lean.peak - lean.net }
+  claim every spare: Spare {
+    work.need(next.need(spare.amount)) == lean.net + next.need(spare.amount)
+  } by {
+    between = Spare { amount: next.need(spare.amount) }
+    prove work.need(between.amount) <= max(lean.peak, lean.net + between.amount)
+    need_is_in_range(work, 1, between.amount)
+  }
+}
+
+// The earlier work can leave room for the loop's peak at no cost.
+proof fn leanest_is_enough_after(work: Choices, lean: Outcome, earlier: Frontier) {
+  require is_leanest(lean, work), earlier.need(lean.peak) == earlier.need(0)
+  claim every spare: Spare {
+    earlier.need(max(lean.peak, lean.net + spare.amount)) == earlier.need(work.need(spare.amount))
+  } by {
+    between = work.need(spare.amount)
+    need_is_in_range(work, 1, spare.amount)
+    need_rises_slowly(:listed(Frozen.of(earlier)), 1, 0, between)
+    need_rises_slowly(:listed(Frozen.of(earlier)), 1, min(between, lean.peak), lean.peak)
+  }
+}
