@@ -6,16 +6,20 @@ import ./hill { Hill, hill_in_outline, outline_prefix, outlines, ranks_rise, ste
 import ./interleaving {
   Schedule, Turn, all_at_once, extremes_are_reached, has_peak, in_use, is_interleaving,
   is_usual_order, keeps_order, level_at, levels_add_up, moving_keeps_order, nets_add_up,
-  none_is_overtaken, orders_are_the_same, peaks_add_up, push_turn, replay, runs_hills_in_order,
-  steps_done, takes_longest_turns, valleys_add_up, without_task,
+  none_is_overtaken, orders_are_the_same, peaks_add_up, push_turn, replay, resumes, with_turn,
+  runs_hills_in_order, steps_done, takes_longest_turns, valleys_add_up, without_task,
 }
 import ./profile { Profile }
 import ./run { peak_of, peak_of_joined, span_of, valley_of }
 import ./task { Task }
-import ./urgent { Leg, earliest_place, is_earliest, is_hill_by_hill, joined, move_to, wait_of }
+import ./urgent {
+  Leg, are_legs, first_fit_is_an_interleaving, first_fit_is_earliest, first_fit_is_no_later,
+  is_one_hill, joining_changes_no_step, releases_come_first, turns_at, turns_of, is_first_fit,
+  earliest_place, is_earliest, is_hill_by_hill, joined, move_to, wait_of,
+}
 import ./work { Work, stays_in }
 
-part proofs/lowest_peak, proofs/parallel, proofs/ties
+part proofs/legs, proofs/lowest_peak, proofs/parallel, proofs/ties
 
 pub data SideBySide {
   // Summarizes all the ways that the tasks can interleave.
@@ -123,7 +127,9 @@ pub fn SideBySide.with_urgent(tasks: [Task], urgent: Int) -> SideBySide fails To
 
   proof extent_of_tasks(tasks)
   bounds = bounds_together(tasks)
-  (turns, best_peak, legs) = take_turns(tasks, hills_by_rank(tasks), keeps_legs: true)
+  queue = hills_by_rank(tasks)
+  (turns, best_peak, legs) = take_turns(tasks, queue, keeps_legs: true)
+  proof legs_are_the_hills(tasks, queue, legs, turns)
   proof need_of_tasks(tasks, Schedule { turns })
   prove every usual: Schedule {
     if is_usual_order(tasks, usual.turns) { usual.turns == turns }
@@ -132,7 +138,9 @@ pub fn SideBySide.with_urgent(tasks: [Task], urgent: Int) -> SideBySide fails To
   }
 
   profile = Profile.with_fixed_net(bounds, best_peak, proof_only(whole))
-  place = earliest_place(tasks, legs, urgent, best_peak) else return SideBySide { profile, turns }
+  earliest = earliest_place(tasks, legs, urgent, best_peak)
+  proof urgent_turns_are_right(tasks, legs, urgent, earliest, Schedule { turns })
+  place = earliest else return SideBySide { profile, turns }
   SideBySide { profile, turns: move_to(tasks, legs, urgent, place) }
 }
 
@@ -185,6 +193,7 @@ fn take_turns(tasks: [Task], queue: [Entry], keeps_legs: Bool) -> (List<Turn>, I
   claim is_interleaving(tasks, result.0) and result.1 == peak_of(replay(tasks, result.0))
   claim is_unavoidable(tasks, result.1)
   claim runs_hills_in_order(tasks, result.0) and takes_longest_turns(result.0)
+  claim if keeps_legs { records(tasks, queue, result.2, result.0) }
 
   var progress = List.filled(tasks.size, Progress {}), turns = List<Turn>(), level = 0, peak = 0
   var legs = List<Leg>()
@@ -197,6 +206,7 @@ fn take_turns(tasks: [Task], queue: [Entry], keeps_legs: Bool) -> (List<Turn>, I
     }
 
     invariant level == replay(tasks, turns).sum() and peak == peak_of(replay(tasks, turns))
+    invariant if keeps_legs { records(tasks, queue[..at], legs, turns) }
 
     // Every interleaving goes at least this high. proofs/lowest_peak.stet says why.
     invariant is_unavoidable(tasks, peak)
@@ -217,7 +227,11 @@ fn take_turns(tasks: [Task], queue: [Entry], keeps_legs: Bool) -> (List<Turn>, I
     progress[entry.task] = Progress { hills: done.hills + 1, steps: turn.to }
     peak = max(peak, level + hill.peak)
     level += hill.net
-    if keeps_legs { legs.push(Leg { turn, peak: hill.peak, net: hill.net }) }
+    if keeps_legs {
+      leg = Leg { turn, peak: hill.peak, net: hill.net }
+      proof leg_is_recorded(tasks, queue, at, legs, before, leg)
+      legs.push(leg)
+    }
   }
 
   prove every task in tasks { steps_in(task.hills, task.hills.size) == task.step_count } by {

@@ -2,21 +2,35 @@
 
 import ./hill { steps_in }
 import ./interleaving {
-  Turn, all_at_once, has_peak, is_interleaving, keeps_order, push_turn, replay, with_turn,
-  without_task,
+  Turn, adding_keeps_order, all_at_once, has_peak, is_interleaving, keeps_order, peaks_add_up,
+  prefix_keeps_order, push_turn, removing_keeps_order, replay, resumes, steps_done,
+  takes_longest_turns, valleys_add_up, with_turn, without_task,
 }
-import ./run { peak_of }
+import ./run { peak_of, peak_of_joined, valley_of }
 import ./task { Task }
+
+part proofs/no_later, proofs/urgent
 
 // One hill, as a turn of its own. A place is how many of these come before it in the usual order.
 internal data Leg { turn: Turn, peak: Int, net: Int }
 
 // The first place at which the whole of the urgent task can run, with no use above `best_peak`.
 internal fn earliest_place(tasks: [Task], legs: [Leg], urgent: Size, best_peak: Int) -> Size? {
+  proved require are_legs(tasks, legs), urgent < tasks.size, best_peak >= 0
+  proved require tasks.sum(each => peak_of(each.changes))
+      - tasks.sum(each => valley_of(each.changes))
+    <= Int.max_value()
+  claim is_first_fit(tasks[urgent], legs, urgent, best_peak, result)
+
   task = tasks[urgent]
   var place: Size? = if task.peak() <= best_peak { 0 } else { none }
   var level = 0, can_wait = true
   for at, leg in legs {
+    invariant is_first_fit(task, legs[..at], urgent, best_peak, place)
+    invariant level == others_level(legs[..at], urgent)
+    invariant can_wait == (others_peak(legs[..at], urgent) <= best_peak)
+
+    proof others_level_fits(tasks, legs, urgent, at + 1)
     if leg.turn.task == urgent { continue }
 
     // This hill has to fit on what the task leaves if that has run, and without it otherwise.
@@ -33,15 +47,27 @@ internal fn earliest_place(tasks: [Task], legs: [Leg], urgent: Size, best_peak: 
 
 // Runs all of the urgent task at this place, and leaves the other tasks' steps in their order.
 internal fn move_to(tasks: [Task], legs: [Leg], urgent: Size, place: Size) -> List<Turn> {
+  proved require are_legs(tasks, legs), urgent < tasks.size, place <= legs.size
+  claim result == moved_to(tasks, turns_of(legs), urgent, place)
+
+  spec hills = turns_of(legs)
   var turns = List<Turn>()
-  for leg in legs[..place] {
-    if leg.turn.task != urgent { push_turn(edit turns, leg.turn, proof_only(tasks)) }
+  for at in 0..place {
+    invariant turns == without_task(hills[..at], urgent)
+
+    proof next_turn_resumes(tasks, hills, urgent, place, at)
+    turn = legs[at].turn
+    if turn.task != urgent { push_turn(edit turns, turn, proof_only(tasks)) }
   }
 
   step_count = tasks[urgent].step_count
   if step_count > 0 { turns.push(Turn { task: urgent, from: 0, to: step_count }) }
-  for leg in legs[place..] {
-    if leg.turn.task != urgent { push_turn(edit turns, leg.turn, proof_only(tasks)) }
+  for at in place..legs.size {
+    invariant turns == moved_to(tasks, hills[..at], urgent, place)
+
+    proof next_turn_resumes(tasks, hills, urgent, place, at)
+    turn = legs[at].turn
+    if turn.task != urgent { push_turn(edit turns, turn, proof_only(tasks)) }
   }
 
   turns
@@ -81,9 +107,17 @@ pub spec fn is_earliest(tasks: [Task], hills: [Turn], task: Size, turns: [Turn])
   require task < tasks.size, keeps_order(tasks, hills)
 
   peak = peak_of(replay(tasks, hills))
-  first = range_list(0, hills.size + 1)
-    .find_where(place => has_peak(tasks, moved_to(tasks, hills, task, place), peak))
-  turns == if first is some(place) { moved_to(tasks, hills, task, place) } else { joined(hills) }
+  if every place in 0..=hills.size {
+    not has_peak(tasks, moved_to(tasks, hills, task, place), peak)
+  } {
+    return turns == joined(hills)
+  }
+
+  has_peak(tasks, turns, peak) and any place in 0..=hills.size {
+    turns == moved_to(tasks, hills, task, place) and every earlier in 0..place {
+      not has_peak(tasks, moved_to(tasks, hills, task, earlier), peak)
+    }
+  }
 }
 
 // How many of the other tasks' steps run before this one ends.

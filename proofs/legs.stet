@@ -1,0 +1,97 @@
+// Why the legs that are kept are the usual order's hills, and what follows for an urgent task.
+
+part of parallel
+
+// Whether the legs are these entries' hills, and make up these turns.
+spec fn records(tasks: [Task], entries: [Entry], legs: [Leg], turns: [Turn]) -> Bool {
+  opaque
+
+  legs.size == entries.size
+    and are_legs(tasks, legs)
+    and joined(turns_of(legs)) == turns
+    and every at in 0..legs.size {
+      is_one_hill(tasks, legs[at].turn) and (legs[at].net < 0) == (entries[at].rank < 0)
+    }
+}
+
+proof fn leg_is_recorded(
+  tasks: [Task],
+  queue: [Entry],
+  at: Int,
+  legs: [Leg],
+  turns: [Turn],
+  leg: Leg,
+) {
+  require has_every_hill(queue, tasks), is_by_rank(queue, tasks), 0 <= at < queue.size
+  require records(tasks, queue[..at], legs, turns), resumes(tasks, turns, leg.turn)
+
+  spec owner = queue[at].task
+  spec hills = tasks[owner].hills
+  spec done = hills_done(queue[..at], owner)
+
+  require done < hills.size, leg.peak == hills[done].peak, leg.net == hills[done].net
+  require leg.turn.task == owner,
+    leg.turn.from == steps_in(hills, done),
+    leg.turn.to == steps_in(hills, done + 1)
+
+  claim records(tasks, queue[..at + 1], legs + [leg], with_turn(turns, leg.turn))
+
+  prove hills[done].rank() == queue[at].rank by {
+    queue_splits_by_rank(tasks, queue, at, at, owner)
+    queue_splits_by_rank(tasks, queue, at, at + 1, owner)
+  }
+
+  hill_in_outline(hills, tasks[owner].changes, done)
+  joining_changes_no_step(tasks, turns_of(legs))
+  prove turns_of(legs + [leg]) == turns_of(legs) + [leg.turn]
+  prove are_legs(tasks, legs + [leg])
+  prove is_one_hill(tasks, leg.turn)
+}
+
+proof fn legs_are_the_hills(tasks: [Task], queue: [Entry], legs: [Leg], turns: [Turn]) {
+  require is_by_rank(queue, tasks),
+    records(tasks, queue, legs, turns),
+    is_interleaving(tasks, turns)
+  claim are_legs(tasks, legs) and releases_come_first(legs)
+  claim is_hill_by_hill(tasks, turns_of(legs)) and joined(turns_of(legs)) == turns
+
+  joining_changes_no_step(tasks, turns_of(legs))
+}
+
+proof fn urgent_turns_are_right(
+  tasks: [Task],
+  legs: [Leg],
+  urgent: Size,
+  place: Size?,
+  usual: Schedule,
+) {
+  require are_legs(tasks, legs), releases_come_first(legs), urgent < tasks.size
+  require is_hill_by_hill(tasks, turns_of(legs)), joined(turns_of(legs)) == usual.turns
+  require is_usual_order(tasks, usual.turns)
+
+  spec peak = peak_of(replay(tasks, usual.turns))
+
+  require is_unavoidable(tasks, peak), is_first_fit(tasks[urgent], legs, urgent, peak, place)
+
+  spec turns = turns_at(tasks, legs, urgent, place)
+  spec others = without_task(usual.turns, urgent)
+  spec first = all_at_once(tasks, urgent) + others
+  claim has_peak(tasks, turns, peak) and takes_longest_turns(turns)
+  claim without_task(turns, urgent) == others
+    and wait_of(turns, urgent) <= wait_of(usual.turns, urgent)
+  claim if has_peak(tasks, first, peak) { turns == first }
+  claim any hills: Schedule {
+    is_hill_by_hill(tasks, hills.turns)
+      and is_usual_order(tasks, joined(hills.turns))
+      and is_earliest(tasks, hills.turns, urgent, turns)
+  }
+
+  joining_changes_no_step(tasks, turns_of(legs))
+  first_fit_is_an_interleaving(tasks, legs, urgent, peak, place)
+  order = Schedule { turns }
+  prove is_interleaving(tasks, order.turns) and peak_of(replay(tasks, order.turns)) >= peak
+  first_fit_is_earliest(tasks, legs, urgent, peak, place)
+  first_fit_is_no_later(tasks, legs, urgent, peak, place)
+  by_hill = Schedule { turns: turns_of(legs) }
+  prove is_hill_by_hill(tasks, by_hill.turns) and is_earliest(tasks, by_hill.turns, urgent, turns)
+}
