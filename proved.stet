@@ -6,7 +6,7 @@ import ./frontier { Spare }
 import ./hill { outlines_are_the_same }
 import ./interleaving {
   Schedule, all_at_once, has_peak, is_interleaving, is_usual_order, leaves_out,
-  others_get_their_own_turns, replay, rest_interleaves_the_others,
+  others_get_their_own_turns, replay, rest_interleaves_the_others, without_task,
 }
 import ./parallel { SideBySide }
 import ./profile { Profile }
@@ -152,6 +152,21 @@ pub proof fn urgent_task_never_waits_longer(tasks: [Task], urgent: Size) {
   claim if SideBySide.with_urgent(tasks, urgent) returns plan
       and SideBySide.of(tasks) returns usual {
     wait_of(plan.turns, urgent) <= wait_of(usual.turns, urgent)
+  }
+}
+
+// Wherever the urgent task runs, the others get the turns that they would without it.
+pub proof fn urgent_task_keeps_the_others_in_order(tasks: [Task], others: [Task], urgent: Size) {
+  require leaves_out(others, tasks, urgent)
+  claim if SideBySide.with_urgent(tasks, urgent) returns plan
+      and SideBySide.of(tasks) returns usual
+      and SideBySide.of(others) returns rest {
+    without_task(plan.turns, urgent) == rest.turns
+      and without_task(usual.turns, urgent) == rest.turns
+  }
+
+  if SideBySide.of(tasks) returns usual and SideBySide.of(others) returns rest {
+    others_get_their_own_turns(tasks, others, urgent, Schedule { turns: usual.turns }, rest.turns)
   }
 }
 
