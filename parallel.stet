@@ -130,7 +130,6 @@ pub fn SideBySide.with_urgent(tasks: [Task], urgent: Int) -> SideBySide fails To
   queue = hills_by_rank(tasks)
   (turns, best_peak, legs) = take_turns(tasks, queue, keeps_legs: true)
   proof legs_are_the_hills(tasks, queue, legs, turns)
-  proof need_of_tasks(tasks, Schedule { turns })
   prove every usual: Schedule {
     if is_usual_order(tasks, usual.turns) { usual.turns == turns }
   } by {

@@ -43,17 +43,6 @@ proof fn rounds_split(body: Frontier, earlier: Int, later: Int, spare: Int) {
     == body.need_of_rounds(earlier, body.need_of_rounds(later, spare))
 }
 
-// Taking the same outcome in every round is one way to run them.
-proof fn leanest_rounds(body: Frontier, count: Int, spare: Int) {
-  require count >= 1
-
-  spec one = body.leanest()
-  claim body.need_of_rounds(count, spare)
-    <= max(one.peak + (count - 1) * max(one.net, 0), count * one.net + spare)
-
-  if count > 1 { leanest_rounds(body, count - 1, spare) }
-}
-
 internal proof fn leanest_bounds_the_need(body: Frontier, count: Int) {
   require count >= 1
 
@@ -61,7 +50,5 @@ internal proof fn leanest_bounds_the_need(body: Frontier, count: Int) {
   claim every spare: Spare {
     body.need_of_rounds(count, spare.amount)
       <= max(one.peak + (count - 1) * max(one.net, 0), count * one.net + spare.amount)
-  } by {
-    leanest_rounds(body, count, spare.amount)
   }
 }

@@ -43,9 +43,6 @@ proof fn leg_is_recorded(
 
   hill_in_outline(hills, tasks[owner].changes, done)
   joining_changes_no_step(tasks, turns_of(legs))
-  prove turns_of(legs + [leg]) == turns_of(legs) + [leg.turn]
-  prove are_legs(tasks, legs + [leg])
-  prove is_one_hill(tasks, leg.turn)
 }
 
 proof fn legs_are_the_hills(tasks: [Task], queue: [Entry], legs: [Leg], turns: [Turn]) {
@@ -88,10 +85,6 @@ proof fn urgent_turns_are_right(
 
   joining_changes_no_step(tasks, turns_of(legs))
   first_fit_is_an_interleaving(tasks, legs, urgent, peak, place)
-  order = Schedule { turns }
-  prove is_interleaving(tasks, order.turns) and peak_of(replay(tasks, order.turns)) >= peak
   first_fit_is_earliest(tasks, legs, urgent, peak, place)
   first_fit_is_no_later(tasks, legs, urgent, peak, place)
-  by_hill = Schedule { turns: turns_of(legs) }
-  prove is_hill_by_hill(tasks, by_hill.turns) and is_earliest(tasks, by_hill.turns, urgent, turns)
 }

@@ -26,7 +26,6 @@ proof fn leanest_is_enough_before(work: Choices, lean: Outcome, next: Choices) {
     work.need(next.need(spare.amount)) == lean.net + next.need(spare.amount)
   } by {
     between = Spare { amount: next.need(spare.amount) }
-    prove work.need(between.amount) <= max(lean.peak, lean.net + between.amount)
     need_is_in_range(work, 1, between.amount)
   }
 }
@@ -37,9 +36,6 @@ proof fn leanest_is_enough_after(work: Choices, lean: Outcome, earlier: Frontier
   claim every spare: Spare {
     earlier.need(max(lean.peak, lean.net + spare.amount)) == earlier.need(work.need(spare.amount))
   } by {
-    between = work.need(spare.amount)
     need_is_in_range(work, 1, spare.amount)
-    need_rises_slowly(:listed(Frozen.of(earlier)), 1, 0, between)
-    need_rises_slowly(:listed(Frozen.of(earlier)), 1, min(between, lean.peak), lean.peak)
   }
 }

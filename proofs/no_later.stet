@@ -65,7 +65,6 @@ proof fn usual_end_is_no_worse(tasks: [Task], legs: [Leg], urgent: Size) {
   if end < legs.size {
     earlier = legs[..legs.size - 1]
     turn = legs[legs.size - 1].turn
-    prove turns_of(legs)[..legs.size - 1] == turns_of(earlier) and earlier[..end] == legs[..end]
     usual_end_is_no_worse(tasks, earlier, urgent)
     usual_adds_up(tasks, earlier, urgent)
     peak_of_joined(replay(tasks, turns_of(earlier)), tasks[turn.task].changes[turn.from..turn.to])
@@ -84,20 +83,8 @@ proof fn waiting_frees_nothing(task: Task, legs: [Leg], urgent: Int, end: Int, p
   }
 
   if end < legs.size {
-    prove legs[..legs.size - 1][..end] == legs[..end]
     waiting_frees_nothing(task, legs[..legs.size - 1], urgent, end, place)
-    if legs.size <= place { others_only_rise(legs, urgent, end) }
   }
-}
-
-proof fn others_only_rise(legs: [Leg], urgent: Int, end: Int) {
-  require 0 <= end <= legs.size
-  claim others_peak(legs[..end], urgent) <= others_peak(legs, urgent)
-  claim if every at in end..legs.size { legs[at].net >= 0 } {
-    others_level(legs[..end], urgent) <= others_level(legs, urgent)
-  }
-
-  if end < legs.size { others_only_rise(legs[..legs.size - 1], urgent, end) }
 }
 
 proof fn turn_adds_its_steps(tasks: [Task], turns: [Turn], turn: Turn, urgent: Int) {
@@ -150,10 +137,7 @@ proof fn usual_waits_for_its_end(legs: [Leg], urgent: Int) {
   claim wait_of(turns_of(legs), urgent)
     == others_steps(turns_of(legs)[..end_of(legs, urgent)], urgent)
 
-  if legs.size > 0 {
-    prove turns_of(legs)[..legs.size - 1] == turns_of(legs[..legs.size - 1])
-    usual_waits_for_its_end(legs[..legs.size - 1], urgent)
-  }
+  if legs.size > 0 { usual_waits_for_its_end(legs[..legs.size - 1], urgent) }
 }
 
 proof fn first_fit_is_by_the_usual_end(
@@ -173,9 +157,6 @@ proof fn first_fit_is_by_the_usual_end(
   if place > end {
     usual_end_is_no_worse(tasks, legs, urgent)
     waiting_frees_nothing(tasks[urgent], legs, urgent, end, place)
-    prove (every leg in legs[..end] { leg.net < 0 })
-      or every at in end..legs.size { legs[at].net >= 0 }
-    prove peak_at(tasks[urgent], legs, urgent, end) <= peak
   }
 }
 

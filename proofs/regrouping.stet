@@ -28,11 +28,7 @@ proof fn replacing_keeps_need(new: Choices, part: Choices, count: Int, spare: In
   require new.can_replace(part)
   claim new.need_of_rounds(count, spare) == part.need_of_rounds(count, spare)
 
-  if count > 0 {
-    replacing_keeps_need(new, part, count - 1, spare)
-    later = Spare { amount: part.need_of_rounds(count - 1, spare) }
-    prove new.need(later.amount) == part.need(later.amount)
-  }
+  if count > 0 { replacing_keeps_need(new, part, count - 1, spare) }
 }
 
 proof fn parent_can_be_replaced(parent: Parent, new: Choices, part: Choices) {
@@ -43,7 +39,6 @@ proof fn parent_can_be_replaced(parent: Parent, new: Choices, part: Choices) {
     parent.around(new).need(spare.amount) == parent.around(part).need(spare.amount)
   } by {
     match parent {
-      :before(second) => replacing_keeps_need(new, part, 1, second.need(spare.amount))
       :repeats(rounds) => replacing_keeps_need(new, part, rounds, spare.amount)
       else => replacing_keeps_need(new, part, 1, spare.amount)
     }

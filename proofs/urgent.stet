@@ -59,13 +59,6 @@ internal spec fn is_first_fit(
   }
 }
 
-proof fn prefix_are_legs(tasks: [Task], legs: [Leg], count: Int) {
-  require are_legs(tasks, legs), 0 <= count <= legs.size
-  claim are_legs(tasks, legs[..count])
-
-  if count < legs.size { prefix_are_legs(tasks, legs[..legs.size - 1], count) }
-}
-
 proof fn others_add_up(tasks: [Task], legs: [Leg], urgent: Int) {
   require are_legs(tasks, legs)
 
@@ -97,7 +90,6 @@ proof fn others_level_fits(tasks: [Task], legs: [Leg], urgent: Int, count: Int) 
   claim Int.min_value() <= others_level(legs[..count], urgent) <= Int.max_value()
 
   rest = without_task(turns_of(legs[..count]), urgent)
-  prefix_are_legs(tasks, legs, count)
   others_add_up(tasks, legs[..count], urgent)
   peaks_add_up(tasks, rest)
   valleys_add_up(tasks, rest)
@@ -117,11 +109,7 @@ proof fn moved_keeps_order(tasks: [Task], turns: [Turn], urgent: Size, place: In
     removing_keeps_order(tasks, turns, urgent)
   } else {
     earlier = turns[..turns.size - 1]
-    last = turns[turns.size - 1]
     moved_keeps_order(tasks, earlier, urgent, place)
-    if last.task != urgent {
-      adding_keeps_order(tasks, moved_to(tasks, earlier, urgent, place), last)
-    }
   }
 }
 
@@ -159,7 +147,6 @@ proof fn moved_adds_up(tasks: [Task], legs: [Leg], urgent: Size, place: Int) {
     before = moved_to(tasks, turns_of(earlier), urgent, place)
     moved_adds_up(tasks, earlier, urgent, place)
     moved_keeps_order(tasks, turns_of(earlier), urgent, place)
-    prove turns_of(legs)[..legs.size - 1] == turns_of(earlier)
     if turn.task != urgent {
       adding_keeps_order(tasks, before, turn)
       peak_of_joined(replay(tasks, before), tasks[turn.task].changes[turn.from..turn.to])
@@ -180,7 +167,6 @@ proof fn removing_twice(turns: [Turn], first: Int?, urgent: Int) {
   if turns.last() is some(last) {
     earlier = turns[..turns.size - 1]
     removing_twice(earlier, first, urgent)
-    removing_skips_a_turn(without_task(earlier, first), last, urgent)
   }
 }
 
@@ -210,7 +196,6 @@ internal proof fn joining_changes_no_step(tasks: [Task], turns: [Turn]) {
   if turns.last() is some(last) {
     earlier = turns[..turns.size - 1]
     joining_changes_no_step(tasks, earlier)
-    adding_keeps_order(tasks, joined(earlier), last)
   }
 }
 
