@@ -4,7 +4,7 @@
 // rounds, so one that would pass `limit` isn't listed. Its parts are kept instead, and are walked
 // when the best peak is asked for. The limit changes how long that takes, and never the answer.
 //
-// A shorter repetition isn't stored as a list either, since a few lines of work would take tens of
+// Nor is a shorter one, unless its list is tiny, since a few lines of work would take tens of
 // kilobytes. It's listed again whenever it's joined to something that it can share a list with.
 
 import ./bounds { Count }
@@ -96,11 +96,7 @@ internal fn Choices.repeated(self, count: Count, limit: Size = default_limit) ->
   // Rounds of a long list are too many to list, and it would take a while to find that out.
   is_short = @size() is some(size) and 3 * size <= limit
   if is_short and body is :listed(round) and round.repeated(rounds, limit) is some(all) {
-    prove every spare: Spare {
-      all.need(spare.amount) == body.need_of_rounds(rounds, spare.amount)
-    } by {
-      listed_rounds(body, rounds, spare.amount)
-    }
+    proof loop_is_its_rounds(:repetition(Frozen.of(body), rounds, none))
 
     // With more rounds than the limit, listing it again would take far longer than joining it.
     if all.size() > few_outcomes and rounds <= limit {

@@ -5,17 +5,17 @@ import ./extent { Extent }
 import ./hill { Hill, hill_in_outline, outline_prefix, outlines, ranks_rise, steps_in }
 import ./interleaving {
   Schedule, Turn, all_at_once, extremes_are_reached, has_peak, in_use, is_interleaving,
-  is_usual_order, keeps_order, level_at, levels_add_up, moving_keeps_order, nets_add_up,
-  none_is_overtaken, orders_are_the_same, peaks_add_up, push_turn, replay, resumes, with_turn,
-  runs_hills_in_order, steps_done, takes_longest_turns, valleys_add_up, without_task,
+  is_usual_order, keeps_order, level_at, levels_add_up, nets_add_up, none_is_overtaken,
+  orders_are_the_same, peaks_add_up, push_turn, replay, resumes, runs_hills_in_order, steps_done,
+  takes_longest_turns, valleys_add_up, with_turn, without_task,
 }
 import ./profile { Profile }
 import ./run { peak_of, peak_of_joined, span_of, valley_of }
 import ./task { Task }
 import ./urgent {
-  Leg, are_legs, first_fit_is_an_interleaving, first_fit_is_earliest, first_fit_is_no_later,
-  is_one_hill, joining_changes_no_step, releases_come_first, turns_at, turns_of, is_first_fit,
-  earliest_place, is_earliest, is_hill_by_hill, joined, move_to, wait_of,
+  Leg, are_legs, earliest_place, first_fit_is_an_interleaving, first_fit_is_earliest,
+  first_fit_is_no_later, is_earliest, is_first_fit, is_hill_by_hill, is_one_hill, joined,
+  joining_changes_no_step, move_to, releases_come_first, turns_at, turns_of, wait_of,
 }
 import ./work { Work, stays_in }
 
@@ -103,6 +103,7 @@ pub fn SideBySide.with_urgent(tasks: [Task], urgent: Int) -> SideBySide fails To
     peak_of(replay(tasks, result.turns)) == result.profile.best_peak()
   }
 
+  // It takes the earliest place that it can, among the hills of the usual order.
   claim if succeeds {
     any hills: Schedule {
       is_hill_by_hill(tasks, hills.turns)
@@ -111,6 +112,7 @@ pub fn SideBySide.with_urgent(tasks: [Task], urgent: Int) -> SideBySide fails To
     }
   }
 
+  // The others keep their order, and naming it never makes it wait longer.
   claim if succeeds {
     every usual: Schedule {
       if is_usual_order(tasks, usual.turns) {

@@ -5,8 +5,8 @@ import ./extent { repeats_split }
 import ./frontier { Spare }
 import ./hill { outlines_are_the_same }
 import ./interleaving {
-  Schedule, all_at_once, has_peak, is_interleaving, is_usual_order, leaves_out,
-  others_get_their_own_turns, replay, rest_interleaves_the_others, without_task,
+  Schedule, all_at_once, has_peak, is_interleaving, leaves_out, others_get_their_own_turns, replay,
+  rest_interleaves_the_others, without_task,
 }
 import ./parallel { SideBySide }
 import ./profile { Profile }

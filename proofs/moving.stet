@@ -52,7 +52,7 @@ internal proof fn others_can_follow(tasks: [Task], first: Size, rest: [Turn]) {
   if rest.size > 0 { others_can_follow(tasks, first, rest[..rest.size - 1]) }
 }
 
-internal proof fn moving_keeps_order(tasks: [Task], turns: [Turn], first: Size) {
+proof fn moving_keeps_order(tasks: [Task], turns: [Turn], first: Size) {
   require first < tasks.size, keeps_order(tasks, turns)
 
   spec rest = without_task(turns, first)
