@@ -133,10 +133,20 @@ A queue's copies and workers aren't written out either, and its jobs' best peaks
 
 A task's `a.append(b)` goes through all of `b`'s hills, so build a long task by adding to its end. 300,000 pieces take about 20 ms (bench/tasks.stet). `a = a.then(b)` may also copy all of `a`'s hills, as it does if you catch its refusal or `a` is in a list.
 
-`best_peak` is usually a binary search. But once a part has more than about 1,300 ways to trade a higher peak for a lower net, it may walk the description instead. Nothing limits how long that takes, so don't call it on work from an untrusted source. The benchmark ends with three slow cases:
+`best_peak` is usually a binary search. But once a part has more than about 1,300 ways to trade a higher peak for a lower net, it may walk the description instead. A repeated batch of 30,000 choices then takes under a second, however it was grouped, or a few seconds if it's inside a second repetition (bench/batches.stet). But nothing limits how long that takes, so don't call it on work from an untrusted source. The benchmark ends with three slow cases:
 - It visits a part once for each place that it's used. Its time doubles with each `a.then(b).or(a.then(c))` or `a.then(a)`, so write `a.then(b.or(c))` or `a.repeated(2)`.
 - Its time multiplies, typically by two or three, with each repetition that's nested in another with other work between them. `a.repeated(m).repeated(n)` is walked as one repetition.
 - It only skips rounds that each add the same amount to the capacity that's needed. If a round has millions of tradeoffs of its own, it may go through millions of rounds.
+
+## Memory
+A part usually takes a few hundred bytes. A loop of up to 4,096 rounds takes at most about a kilobyte more than its round does, and so does any loop with more than 4,096 tradeoffs. So 100,000 such loops in sequence take 25 to 125 MB, whichever peak you ask for.
+
+A list of tradeoffs takes 16 bytes for each, up to 64 KB in all. These kinds of part can still hold one that long:
+- A loop that's joined by `then` or `or` to other short work, if they have at most 4,096 tradeoffs together. A step followed by a loop of 2,000 rounds with a choice in each takes 32 KB, and two such loops take 64 KB, so 100,000 of those need 3 to 6 GB. Adding the steps and loops straight to one long sequence avoids that.
+- A loop of more than 4,096 rounds that has fewer tradeoffs than that. ([2] or [4000, -3999]) repeated 20,000 times has 2,000, and takes 32 KB.
+- Any other work with thousands of tradeoffs, such as a batch of 4,000 choices, and each part that's made by adding a little to it.
+
+A part that's used many times is stored once. But while `best_peak` walks a repeated batch, it may make a copy that shares nothing. That's about 260 MB for a batch with 8 million tradeoffs, and a larger batch isn't copied.
 
 ## What's proved
 work.stet defines the ways that some work can run, and the claims about profiles are in those terms.
@@ -147,11 +157,13 @@ work.stet defines the ways that some work can run, and the claims about profiles
 - Both groupings of three profiles, or three tasks, in sequence give the same peaks and nets, or both are refused.
 - A repetition has the peaks and nets of its rounds written out.
 - The net change of a sequence, a repetition or tasks side by side is exactly the sum of the parts.
-- However a task was joined or repeated, it has the same peak, net, hills and suggested turns as if its steps were written out.
+- `append` gives a task the steps that `then` would, and is refused for the same work. A refused addition changes nothing.
+- However a task was joined, added to or repeated, it has the same peak, net, hills and suggested turns as if its steps were written out.
 - A suggested interleaving runs every step once, in its task's order, and reaches exactly the best peak. No interleaving has a lower one.
 - No task gets two turns in a row. With no urgent task, the tasks' `hills` run in the order that NOTES.md gives, ties included.
 - Naming an urgent task changes neither the profile's peaks and nets, nor whether the work is refused.
-- If an urgent task can run first without going above the best peak, it does, in one turn, and the others run as if it had no steps. If it can't, the turns are the same as with no urgent task, so it may even run last.
+- An urgent task runs in one turn, at the earliest place among the others' hills that keeps the best peak. If there's no such place, the turns are the same as with no urgent task. It goes first if any order of the others would allow that.
+- Wherever it runs, the others' steps are in the order that they'd have if it had no steps, and no more of them run before it ends than if it hadn't been named.
 
 pool.stet defines the ways that a pool can run, and the claims about queues are in those terms.
 - A pool's worst peak is exact: some timing and choice of alternatives reaches it, and none exceeds it.
@@ -161,7 +173,7 @@ pool.stet defines the ways that a pool can run, and the claims about queues are 
 - A queue's least and most net are the sums of its jobs'.
 
 ## Where the proofs stop
-- They don't limit time or memory, so `best_peak` can still be far too slow on the work described under Speed.
+- They don't limit time or memory, so `best_peak` can still be far too slow on the work described under Speed, and the parts described under Memory can still be large.
 - They assume that the caller leaves enough stack for those 200 calls. That's why `stet prove` lists `best_peak` under Assumed.
 - A program that calls the package can prove its own `claim terminates` and `claim never panics except ["deep recursion"]`, as test/importer.sh does. But Stet refuses its `must not panic` for most calls, and its `must terminate` if it calls `best_peak`.
 - `stet add` reports one loop that may not terminate. That loop is in `best_peak`, and is proved to end, by claims that the report doesn't use.
@@ -169,7 +181,9 @@ pool.stet defines the ways that a pool can run, and the claims about queues are 
 ## What's only tested
 - That huge counts, and work with few tradeoffs, are answered quickly.
 - That a queue of 100,000 entries is answered quickly, and without finding a best peak.
-- That the tasks after an urgent one run as if it were taken out of the list. The proof leaves an empty task in its place.
+- That a repeated batch is answered quickly however it's grouped, that a loop stores few outcomes, and that adding to a task is quick. The sizes under Memory were measured by hand.
+- That `append` and `then` give the same reason for work that's too large in both ways.
+- That the other tasks run as if an urgent one were taken out of the list. The proof leaves an empty task in its place.
 - The wording of a refusal.
 
 The tests also compare the package with separate models that try every choice and every interleaving, up to the largest amounts that fit, and with one that tries every timing of a small pool. That a count isn't negative, that a pool has a worker, and that an urgent position is in the list are checked at run time.
