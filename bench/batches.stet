@@ -105,7 +105,7 @@ fn check_random_batch(seed: u64) {
   peak = timed_best_peak("random batch {seed}", () => {
     batch = join.at_random(parts, edit rng)
     if seed % 4 != 0 { return batch.repeated(1_000_000) }
-    batch.repeated(1000).then(Profile.of([])).repeated(1000)
+    batch.repeated(20).then(Profile.of([])).repeated(50_000)
   })
 
   if peak != best_peak { panic("the best peak should be {best_peak}") }
