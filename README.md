@@ -29,7 +29,7 @@ A `Profile` summarizes every way that some work can run. Amounts are counted fro
 |-|-|
 | `Profile.of(changes)` | A series of steps. |
 | `a.then(b)`, `a.or(b)` | One after the other, or either one. |
-| `a.repeated(count)` | That many rounds, each choosing afresh. For at most that many, repeat `a.or(Profile.of([]))`. |
+| `a.repeated(count)` | That many rounds, each choosing afresh. To choose once, repeat each alternative and then combine them. For at most that many, repeat `a.or(Profile.of([]))`. |
 | `worst_peak()`, `best_peak()` | The highest and lowest peak over all choices and interleavings. |
 | `min_net()`, `max_net()` | The least and most that can be left in use at the end. |
 | `is_safe(capacity)` | Whether even the worst peak fits in what's free at the start. |
