@@ -207,6 +207,31 @@ test "an urgent task runs last if any earlier place would raise the peak" {
   expect plan.has_totals(best: 500, worst: 1020, net: 1)
 }
 
+test "tasks side by side may have more steps in all than an Int holds" {
+  most = Int.max_value()
+  plan = SideBySide.of(List.filled(2, Task.of([0]).repeated(most)))
+  expect plan.turns_text() == "0: 0..{most}, 1: 0..{most}"
+  expect plan.has_totals(best: 0, worst: 0, net: 0)
+}
+
+test "an urgent task goes first among more steps than an Int holds" {
+  most = Int.max_value()
+  plan = SideBySide.with_urgent(List.filled(2, Task.of([0]).repeated(most)), urgent: 1)
+  expect plan.turns_text() == "1: 0..{most}, 0: 0..{most}"
+  expect plan.has_totals(best: 0, worst: 0, net: 0)
+}
+
+test "an urgent task is placed by the steps that were added to it, and not those refused" {
+  var tasks = [Task.of([20]), Task.of([500, -500])]
+  expect tasks[0].append(Task.of([Int.max_value()])) fails :amount
+  tasks[0].append(Task.of([-19]))
+  tasks[1].append(Task.of([300, -300]))
+
+  plan = SideBySide.with_urgent(tasks, urgent: 0)
+  expect plan.turns_text() == "1: 0..2, 0: 0..2, 1: 2..4"
+  expect plan.has_totals(best: 500, worst: 520, net: 1)
+}
+
 test "the peaks are the extremes over every interleaving" (seed: u64) {
   var rng = random.new(seed), scripts = List<List<Int>>()
   reach = 1 + rng.below(20)

@@ -64,6 +64,22 @@ test "the best run of a repetition may change alternatives partway" {
   expect round.repeated(1_000_000_000_000).best_peak() == 1_000_000_000_005
 }
 
+// The best and worst peaks, and then the least and most net.
+fn totals(work: Profile) -> (Int, Int, Int, Int) {
+  (work.best_peak(), work.worst_peak(), work.min_net(), work.max_net())
+}
+
+test "choosing in each round has other peaks than choosing once, and the same nets" {
+  (keep, compress) = (Profile.of([2]), Profile.of([10, -9]))
+  expect totals(keep.or(compress).repeated(10)) == (15, 28, 10, 20)
+  expect totals(keep.repeated(10).or(compress.repeated(10))) == (19, 20, 10, 20)
+}
+
+test "a round that may do nothing gives at most that many rounds" {
+  up_to_four = Profile.of([5, -7]).or(Profile.of([])).repeated(4)
+  expect totals(up_to_four.then(Profile.of([10]))) == (5, 10, 2, 10)
+}
+
 // Each round leaks 2, or needs a large scratch area and leaks 1.
 fn tradeoff(scratch: Int) -> Profile { Profile.of([2]).or(Profile.of([scratch, 1 - scratch])) }
 

@@ -1,4 +1,5 @@
 import random
+import ./usage { SideBySide, Task }
 
 const most = Int.max_value()
 
@@ -178,4 +179,13 @@ test "the worst moment is found for huge counts, and is refused if its peak is" 
     == moment(6, [(1, 4)])
   expect Queue.of([copies(most, [1, -1])]).worst_moment(most) == moment(most, [(0, most)])
   expect Queue.of([copies(4, [1 << 62, -(1 << 62)])]).worst_moment(2) fails :amount
+}
+
+test "a job may run tasks side by side" {
+  job = SideBySide.of([Task.of([8, -6]), Task.of([10, -9, 6])]).profile
+  queue = Queue.of([copies(0, [9, -9]), Entry { job, count: 3 }])
+  expect queue.worst_peak(1) == 36 and queue.worst_peak(2) == 45
+  expect queue.worst_moment(2) == moment(3, [(1, 2)])
+  expect queue.most_workers(44) == :at_most(1) and queue.most_workers(54) == :any_number
+  expect queue.min_net() == 27 and queue.max_net() == 27
 }

@@ -12,6 +12,14 @@ test "only the important peaks and valleys are kept" {
   expect task.peak() == 9 and task.net() == 3 and task.step_count == 9
 }
 
+test "a hill takes in the ones before it that are no higher, even from an earlier round" {
+  (high, low) = (Hill { step_count: 2, peak: 5, net: 0 }, Hill { step_count: 2, peak: 4, net: 0 })
+  falling = Task.of([5, -5, 4, -4])
+  expect falling.hills == [high, low]
+  expect Task.of([4, -4, 5, -5]).hills == [Hill { step_count: 4, peak: 5, net: 0 }]
+  expect falling.repeated(3).hills == [Hill { step_count: 10, peak: 5, net: 0 }, low]
+}
+
 test "either grouping of three tasks gives what their steps would together" (
   a: List<Change>,
   b: List<Change>,
