@@ -1,15 +1,20 @@
-// What a profile remembers in order to find its best peak.
+// What a profile remembers in order to find its best peak. How it's stored changes the time and
+// memory that it takes, and never the answer.
 //
-// That's usually a short frontier. But a repetition's frontier can have an outcome for each of its
-// rounds, so one that would pass `limit` isn't listed. Its parts are kept instead, and are walked
-// when the best peak is asked for. The limit changes how long that takes, and never the answer.
+// Work is stored as a list of its outcomes if that's sure to have no more than `limit` of them.
+// Otherwise its parts are kept, and are walked when the best peak is asked for.
 //
-// Nor is a shorter one, unless its list is tiny, since a few lines of work would take tens of
-// kilobytes. It's listed again whenever it's joined to something that it can share a list with.
+// A loop can have an outcome for each round, so a line of work could take tens of kilobytes as a
+// list. It's stored in the first of these forms that applies:
+// - `:long_loop`, if its round isn't a list, or its outcomes might pass the limit.
+// - `:listed`, if it has no more than `few_outcomes`.
+// - `:listed`, if it has more rounds than the limit, since listing those again would be slow.
+// - `:short_loop`, which keeps only its round. It's listed again whenever it's joined to something
+//   that it can share a list with.
 
 import ./bounds { Count }
 import ./extent { Extent, repeats_split, repeats_stay_within }
-import ./frontier { Frontier, Outcome, Spare, leanest_bounds_the_need }
+import ./frontier { Frontier, Outcome, Spare, can_double, leanest_bounds_the_need }
 
 part listing, regrouping, proofs/choices, proofs/listing, proofs/regrouping, proofs/walk_fits
 
@@ -17,21 +22,24 @@ internal type Choices =
   | listed(Frozen<Frontier>)
   | sequence(Frozen<Choices>, Frozen<Choices>)
   | either(Frozen<Choices>, Frozen<Choices>)
-  // If it's short enough to be listed again, the last value is how many outcomes it has.
-  | repetition(Frozen<Choices>, Rounds, Size?)
+  | short_loop(ShortLoop)
+  | long_loop(Frozen<Choices>, Rounds)
+
+// `size` is how many outcomes it has when it's listed.
+internal data ShortLoop { round: Frozen<Frontier>, rounds: Rounds, size: Size }
 
 internal type Rounds = Int where it >= 1
 
 const default_limit = 4096
 
-// A repetition with no more outcomes than this, which take a kilobyte, is stored as a list.
+// A list of this many takes a kilobyte.
 const few_outcomes = 64
 
-// A repetition is only kept if its rounds can differ in their nets, and it at least doubles that
+// A loop is only kept as one if its rounds can differ in their nets, and it at least doubles that
 // spread. The spread fits in an Int, so no more than this many are nested.
 const max_nesting = 62
 
-// How many more repetitions the walk may go inside, which limits the depth of its recursion.
+// How many more loops the walk may go inside, which limits the depth of its recursion.
 internal type Levels = Int where 0 <= it <= max_nesting
 
 internal fn Choices.of(outcome: Outcome) -> Choices {
@@ -80,34 +88,42 @@ internal fn Choices.repeated(self, count: Count, limit: Size = default_limit) ->
 
   if count <= 1 { return self }
 
-  // Each level of nesting multiplies the walk's time, so rounds of rounds are kept as one level.
-  (body, rounds) = if self is :repetition(inner, each, _) and each.checked_mul(count) is some(all) {
-    (inner.value, all)
-  } else {
-    (self, count)
+  (body, rounds) = @flattened(count)
+
+  // If even doubling this work might pass the limit, listing would take a while only to give up.
+  if @size() is some(size)
+      and can_double(size, size, limit)
+      and body is :listed(round)
+      and round.repeated(rounds, limit) is some(all) {
+    short = ShortLoop { round, rounds, size: all.size() }
+    proof loop_is_its_rounds(short)
+    if all.size() <= few_outcomes or rounds > limit { return :listed(Frozen.of(all)) }
+    return :short_loop(short)
   }
 
-  prove every spare: Spare {
-    body.need_of_rounds(rounds, spare.amount) == @need_of_rounds(count, spare.amount)
+  proof repeating_doubles_the_spread(@extent(), count)
+  :long_loop(Frozen.of(body), rounds)
+}
+
+// The body and the rounds of a loop that repeats this work `count` times. Each level of nesting
+// multiplies the walk's time, so rounds of rounds are kept as one level.
+fn Choices.flattened(self, count: Rounds) -> (Choices, Rounds) {
+  claim result.0.extent().repeated(result.1) == @extent().repeated(count)
+  claim result.1 >= count and result.0.nesting() <= @nesting()
+  claim every spare: Spare {
+    result.0.need_of_rounds(result.1, spare.amount) == @need_of_rounds(count, spare.amount)
   } by {
     rounds_multiply(self, count, spare.amount)
   }
 
-  // Rounds of a long list are too many to list, and it would take a while to find that out.
-  is_short = @size() is some(size) and 3 * size <= limit
-  if is_short and body is :listed(round) and round.repeated(rounds, limit) is some(all) {
-    proof loop_is_its_rounds(:repetition(Frozen.of(body), rounds, none))
-
-    // With more rounds than the limit, listing it again would take far longer than joining it.
-    if all.size() > few_outcomes and rounds <= limit {
-      return :repetition(Frozen.of(body), rounds, all.size())
-    }
-
-    return :listed(Frozen.of(all))
+  match self {
+    :short_loop(short) if short.rounds.checked_mul(count) is some(all) => (short.body(), all)
+    :long_loop(body, rounds) if rounds.checked_mul(count) is some(all) => (body.value, all)
+    else => (self, count)
   }
-
-  :repetition(Frozen.of(body), rounds, none)
 }
+
+fn ShortLoop.body(self) -> Choices { :listed(@round) }
 
 type Pending = run(Choices) | try_instead(Choices, Int) | keep_if_lower(Int)
 
@@ -130,7 +146,9 @@ internal fn Choices.capacity_for(self, spare: Int, levels: Levels = max_nesting)
 
     match next {
       :run(:listed(frontier)) => capacity = frontier.capacity_for(capacity)
-      :run(:repetition(body, count, _)) =>
+      :run(:short_loop(short)) =>
+        capacity = short.body().capacity_for_rounds(short.rounds, capacity, levels - 1)
+      :run(:long_loop(body, count)) =>
         capacity = body.capacity_for_rounds(count, capacity, levels - 1)
       :run(:sequence(first, second)) => {
         proof need_is_in_range(second.value, 1, capacity)
@@ -240,7 +258,8 @@ internal spec fn Choices.need_of_rounds(self, count: Int, spare: Int) -> Int {
     :listed(frontier) => frontier.need(spare)
     :sequence(first, second) => first.need_of_rounds(1, second.need_of_rounds(1, spare))
     :either(one, other) => min(one.need_of_rounds(1, spare), other.need_of_rounds(1, spare))
-    :repetition(body, rounds, _) => body.need_of_rounds(rounds, spare)
+    :short_loop(short) => short.body().need_of_rounds(short.rounds, spare)
+    :long_loop(body, rounds) => body.need_of_rounds(rounds, spare)
   }
 }
 
@@ -252,6 +271,7 @@ internal spec fn Choices.extent(self) -> Extent {
     :listed(frontier) => frontier.extent()
     :sequence(first, second) => first.extent().then(second.extent())
     :either(one, other) => one.extent().or(other.extent())
-    :repetition(body, rounds, _) => body.extent().repeated(rounds)
+    :short_loop(short) => short.round.extent().repeated(short.rounds)
+    :long_loop(body, rounds) => body.extent().repeated(rounds)
   }
 }

@@ -114,6 +114,10 @@ internal fn Frontier.repeated(self, count: Count, limit: Size) -> Frontier? {
   all
 }
 
+// Whether two halves and an odd round, with this many outcomes each, are sure to fit in one list.
+// Work with one outcome therefore needs a limit of 3 to stay listed.
+internal fn can_double(half: Size, round: Size, limit: Size) -> Bool { 2 * half + round <= limit }
+
 fn Frontier.repeated_from_half(self, half: Frontier, count: Count, limit: Size) -> Frontier? {
   proved require count > 1, @extent().repeated(count).fits()
   proved require half.extent().is_within(@extent().repeated(count / 2))
@@ -134,7 +138,7 @@ fn Frontier.repeated_from_half(self, half: Frontier, count: Count, limit: Size) 
 
   proof repeats_split(@extent(), count / 2, count / 2)
   proof repeats_split(@extent(), count % 2, count / 2 * 2)
-  if 2 * half.size() + @size() > limit { return none }
+  if not can_double(half.size(), @size(), limit) { return none }
   even = half.then(half)
   prove every spare: Spare {
     even.need(spare.amount) == @need_of_rounds(count / 2 * 2, spare.amount)

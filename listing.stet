@@ -6,8 +6,8 @@ part of choices
 fn Choices.size(self) -> Size? {
   match self {
     :listed(frontier) => frontier.size()
-    :repetition(_, _, size) => size
-    :sequence(_, _) | :either(_, _) => none
+    :short_loop(short) => short.size
+    :sequence(_, _) | :either(_, _) | :long_loop(_, _) => none
   }
 }
 
@@ -22,11 +22,13 @@ fn Choices.list(self) -> Frozen<Frontier>? {
     every spare: Spare { all.need(spare.amount) == @need(spare.amount) }
   }
 
-  proof loop_is_its_rounds(self)
   match self {
     :listed(frontier) => frontier
-    :repetition(:listed(round), rounds, _) => Frozen.of(try round.repeated(rounds, default_limit))
-    else => none
+    :short_loop(short) => {
+      proof loop_is_its_rounds(short)
+      Frozen.of(try short.round.repeated(short.rounds, default_limit))
+    }
+    :sequence(_, _) | :either(_, _) | :long_loop(_, _) => none
   }
 }
 
@@ -69,13 +71,14 @@ fn Choices.list_after(self, earlier: Frontier) -> Frozen<Frontier>? {
   @list()
 }
 
-// A loop's outcome if every round leaves the least in use.
+// A short loop's outcome if every round leaves the least in use.
 fn Choices.leanest(self) -> Outcome? {
   proved require @extent().fits()
   claim if result is some(lean) { lean.is_possible() and is_leanest(lean, self) }
 
-  :repetition(:listed(round), rounds, _) = self else return none
-  proof loop_is_its_rounds(self)
+  :short_loop(short) = self else return none
+  (round, rounds) = (short.round, short.rounds)
+  proof loop_is_its_rounds(short)
   proof leanest_bounds_the_need(round.value, rounds)
   one = round.leanest()
   Outcome { peak: one.peak + (rounds - 1) * max(one.net, 0), net: rounds * one.net }

@@ -179,7 +179,8 @@ fn stored_outcomes(work: Profile) -> Int {
     match part {
       :listed(frontier) => total += frontier.size()
       :sequence(a, b) | :either(a, b) => pending.extend([a.value, b.value])
-      :repetition(body, _, _) => pending.push(body.value)
+      :short_loop(short) => total += short.round.size()
+      :long_loop(body, _) => pending.push(body.value)
     }
   }
 

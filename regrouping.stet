@@ -46,12 +46,12 @@ internal fn Choices.regrouped(self, limit: Size) -> Choices {
           parents.push(:before_alternative(other.value))
           part = one.value
         }
-        :repetition(body, rounds, none) => {
+        :long_loop(body, rounds) => {
           parents.push(:repeats(rounds))
           part = body.value
         }
-        :repetition(_, _, some(size)) => {
-          room -= size
+        :short_loop(short) => {
+          room -= short.size
           is_done = true
         }
         :listed(frontier) => {
@@ -81,7 +81,7 @@ internal fn Choices.regrouped(self, limit: Size) -> Choices {
       :after_alternative(one) => part = merged_choice(one, part, limit)
         else merged_choice(part, one, limit)
         else one.or(part, limit)
-      :repeats(rounds) => part = :repetition(Frozen.of(part), rounds, none)
+      :repeats(rounds) => part = :long_loop(Frozen.of(part), rounds)
     }
 
     proof if is_done { whole_can_be_replaced(parents, part, unmerged) }

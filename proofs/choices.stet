@@ -6,18 +6,20 @@ spec fn Choices.depth(self) -> Int {
   match self {
     :listed(_) => 0
     :sequence(a, b) | :either(a, b) => 1 + max(a.depth(), b.depth())
-    :repetition(body, _, _) => 1 + body.depth()
+    :short_loop(_) => 1
+    :long_loop(body, _) => 1 + body.depth()
   }
 }
 
-// The most repetitions that are inside one another.
+// The most loops that are inside one another.
 spec fn Choices.nesting(self) -> Int {
   claim result >= 0
 
   match self {
     :listed(_) => 0
     :sequence(a, b) | :either(a, b) => max(a.nesting(), b.nesting())
-    :repetition(body, _, _) => 1 + body.nesting()
+    :short_loop(_) => 1
+    :long_loop(body, _) => 1 + body.nesting()
   }
 }
 
@@ -25,12 +27,19 @@ internal spec fn Choices.is_shallow(self) -> Bool {
   self is :listed(_) or 1 << @nesting() <= @extent().max_net - @extent().min_net
 }
 
+proof fn repeating_doubles_the_spread(round: Extent, count: Int) {
+  require count >= 2
+
+  spec all = round.repeated(count)
+  claim all.max_net - all.min_net >= 2 * (round.max_net - round.min_net)
+}
+
 // The number of passes that the walk's loop spends on this.
 spec fn Choices.passes(self) -> Int {
   claim result >= 1
 
   match self {
-    :listed(_) | :repetition(_, _, _) => 1
+    :listed(_) | :short_loop(_) | :long_loop(_, _) => 1
     :sequence(first, second) => 1 + first.passes() + second.passes()
     :either(one, other) => 3 + one.passes() + other.passes()
   }
@@ -75,15 +84,24 @@ proof fn rounds_split(body: Choices, earlier: Int, later: Int, spare: Int) {
     == body.need_of_rounds(earlier, body.need_of_rounds(later, spare))
 }
 
+// The body and the rounds of either kind of loop.
+spec fn Choices.as_loop(self) -> (Choices, Rounds)? {
+  match self {
+    :short_loop(short) => (short.body(), short.rounds)
+    :long_loop(body, rounds) => (body.value, rounds)
+    :listed(_) | :sequence(_, _) | :either(_, _) => none
+  }
+}
+
 proof fn rounds_multiply(work: Choices, count: Int, spare: Int) {
   require count >= 0
-  claim if work is :repetition(body, rounds, _) {
+  claim if work.as_loop() is some((body, rounds)) {
     work.need_of_rounds(count, spare) == body.need_of_rounds(rounds * count, spare)
   }
 
-  if count > 0 and work is :repetition(body, rounds, _) {
+  if count > 0 and work.as_loop() is some((body, rounds)) {
     rounds_multiply(work, count - 1, spare)
-    rounds_split(body.value, rounds, rounds * (count - 1), spare)
+    rounds_split(body, rounds, rounds * (count - 1), spare)
   }
 }
 
@@ -112,7 +130,8 @@ proof fn need_rises_slowly(work: Choices, count: Int, low: Int, high: Int) {
         need_rises_slowly(one.value, 1, low, high)
         need_rises_slowly(other.value, 1, low, high)
       }
-      :repetition(body, rounds, _) => need_rises_slowly(body.value, rounds, low, high)
+      :short_loop(short) => need_rises_slowly(short.body(), short.rounds, low, high)
+      :long_loop(body, rounds) => need_rises_slowly(body.value, rounds, low, high)
     }
   }
 }

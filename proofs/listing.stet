@@ -2,19 +2,12 @@
 
 part of choices
 
-proof fn loop_is_its_rounds(work: Choices) {
-  claim if work is :repetition(:listed(round), rounds, _) {
-    every spare: Spare {
-      work.need(spare.amount) == round.need_of_rounds(rounds, spare.amount)
-    }
-  }
-
-  if work is :repetition(body, rounds, _) and body.value is :listed(round) {
-    prove every spare: Spare {
-      work.need(spare.amount) == round.need_of_rounds(rounds, spare.amount)
-    } by {
-      listed_rounds(body.value, rounds, spare.amount)
-    }
+proof fn loop_is_its_rounds(short: ShortLoop) {
+  claim every spare: Spare {
+    short.body().need_of_rounds(short.rounds, spare.amount)
+      == short.round.need_of_rounds(short.rounds, spare.amount)
+  } by {
+    listed_rounds(short.body(), short.rounds, spare.amount)
   }
 }
 

@@ -8,7 +8,7 @@ spec fn Parent.around(self, part: Choices) -> Choices {
     :after(first) => :sequence(Frozen.of(first), Frozen.of(part))
     :before_alternative(other) => :either(Frozen.of(part), Frozen.of(other))
     :after_alternative(one) => :either(Frozen.of(one), Frozen.of(part))
-    :repeats(rounds) => :repetition(Frozen.of(part), rounds, none)
+    :repeats(rounds) => :long_loop(Frozen.of(part), rounds)
   }
 }
 

@@ -35,7 +35,8 @@ proof fn need_is_in_range(work: Choices, count: Int, spare: Int) {
         need_is_in_range(one.value, 1, spare)
         need_is_in_range(other.value, 1, spare)
       }
-      :repetition(body, rounds, _) => need_is_in_range(body.value, rounds, spare)
+      :short_loop(short) => need_is_in_range(short.body(), short.rounds, spare)
+      :long_loop(body, rounds) => need_is_in_range(body.value, rounds, spare)
     }
   }
 }
@@ -68,7 +69,8 @@ proof fn need_rises_by_a_net(work: Choices, count: Int, low: Int, high: Int) {
         need_rises_by_a_net(one.value, 1, low, high)
         need_rises_by_a_net(other.value, 1, low, high)
       }
-      :repetition(body, rounds, _) => need_rises_by_a_net(body.value, rounds, low, high)
+      :short_loop(short) => need_rises_by_a_net(short.body(), short.rounds, low, high)
+      :long_loop(body, rounds) => need_rises_by_a_net(body.value, rounds, low, high)
     }
   }
 }
