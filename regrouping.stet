@@ -2,8 +2,19 @@
 
 part of choices
 
-// The result shares nothing, so a tree with more parts and outcomes than this is left as it is.
-const most_regrouped = 1 << 23
+// The result shares nothing, so a tree is left as it is if its outcomes, and the visits to its
+// parts, come to more than this.
+const max_regrouped_size = 1 << 23
+
+// A walk that skips its rounds ends in a few passes, and isn't worth regrouping for.
+const first_regrouping_pass = 16
+
+// Well before this, one list may hold all the outcomes of any tree that's regrouped.
+const last_regrouping_pass = 1 << 23
+
+// Merging a part costs a step for each outcome in the list, and walking it costs several steps in
+// each pass. So lists that grow at this rate take about as long to make as the passes so far did.
+const outcomes_per_pass = 16
 
 // How far down a tree to look for a list to add to. That's far enough for work that grows at its
 // start, at its end and in its alternatives, in any order.
@@ -20,8 +31,10 @@ type Parent =
   | repeats(Rounds)
 
 // How long a body's lists may grow, if it's time to regroup it after this many passes over it.
+// That's each time that the passes have doubled.
 fn regrouping_limit(passes: Count) -> Size? {
-  if 16 <= passes <= most_regrouped and passes.is_power_of_two() { 16 * passes } else { none }
+  is_due = first_regrouping_pass <= passes <= last_regrouping_pass and passes.is_power_of_two()
+  if is_due { outcomes_per_pass * passes } else { none }
 }
 
 // The same work, with neighboring lists merged into lists of up to `limit` outcomes. Like the walk,
@@ -30,7 +43,7 @@ internal fn Choices.regrouped(self, limit: Size) -> Choices {
   proved require @extent().fits()
   claim result.can_replace(self)
 
-  var parents = List<Parent>(), part = self, is_done = false, room = most_regrouped
+  var parents = List<Parent>(), part = self, is_done = false, room = max_regrouped_size
   while room > 0 {
     invariant whole_of(parents, part).can_replace(self)
 
