@@ -129,9 +129,9 @@ pub fn SideBySide.with_urgent(tasks: [Task], urgent: Int) -> SideBySide fails To
 
   proof extent_of_tasks(tasks)
   bounds = bounds_together(tasks)
-  queue = hills_by_rank(tasks)
-  (turns, best_peak, legs) = take_turns(tasks, queue, keeps_legs: true)
-  proof legs_are_the_hills(tasks, queue, legs, turns)
+  ranking = hills_by_rank(tasks)
+  (turns, best_peak, legs) = take_turns(tasks, ranking, keeps_legs: true)
+  proof legs_are_the_hills(tasks, ranking, legs, turns)
   prove every usual: Schedule {
     if is_usual_order(tasks, usual.turns) { usual.turns == turns }
   } by {
@@ -165,72 +165,79 @@ fn bounds_together(tasks: [Task]) -> Bounds fails TooLarge {
   bounds
 }
 
-// Stands for one hill. A task's ranks rise, so its nth entry in a sorted queue is its nth hill.
-data Entry { task: Size, rank: Int }
+// Stands for one hill in a ranking, which lists all the tasks' hills in the order that they run. A
+// task's ranks rise, so the nth that names a task is that task's nth hill.
+data RankedHill { task: Size, rank: Int }
 
-fn hills_by_rank(tasks: [Task]) -> List<Entry> {
+fn hills_by_rank(tasks: [Task]) -> List<RankedHill> {
   claim has_every_hill(result, tasks) and is_by_rank(result, tasks) and has_ties_by_task(result)
 
-  var queue = List<Entry>()
+  var ranking = List<RankedHill>()
   for at, task in tasks {
-    invariant queue == entries_of(tasks, at)
+    invariant ranking == hills_by_task(tasks, at)
 
-    queue.append(task.hills.map(hill => Entry { task: at, rank: hill.rank() }))
+    ranking.append(task.hills.map(hill => RankedHill { task: at, rank: hill.rank() }))
   }
 
-  proof entries_have_every_hill(tasks, tasks.size)
-  queue.sort_by_int(entry => entry.rank)
-  proof sorting_keeps_ties_by_task(tasks, queue)
-  queue
+  proof no_hill_is_missed(tasks, tasks.size)
+  ranking.sort_by_int(ranked => ranked.rank)
+  proof sorting_keeps_ties_by_task(tasks, ranking)
+  ranking
 }
 
 data Progress { hills: Size = 0, steps: Int = 0 }
 
-// Runs the hills in the queue's order. Returns the turns, their peak, and the legs if they're
+// Runs the hills in the ranking's order. Returns the turns, their peak, and the legs if they're
 // wanted. Those are kept here because looking up each hill a second time would be slow.
-fn take_turns(tasks: [Task], queue: [Entry], keeps_legs: Bool) -> (List<Turn>, Int, List<Leg>) {
-  proved require has_every_hill(queue, tasks), is_by_rank(queue, tasks), has_ties_by_task(queue)
+fn take_turns(
+  tasks: [Task],
+  ranking: [RankedHill],
+  keeps_legs: Bool,
+) -> (List<Turn>, Int, List<Leg>) {
+  proved require has_every_hill(ranking, tasks),
+    is_by_rank(ranking, tasks),
+    has_ties_by_task(ranking)
   proved require total_extent(tasks).fits()
   claim is_interleaving(tasks, result.0) and result.1 == peak_of(replay(tasks, result.0))
   claim is_unavoidable(tasks, result.1)
   claim runs_hills_in_order(tasks, result.0) and takes_longest_turns(result.0)
-  claim if keeps_legs { records(tasks, queue, result.2, result.0) }
+  claim if keeps_legs { records(tasks, ranking, result.2, result.0) }
 
   var progress = List.filled(tasks.size, Progress {}), turns = List<Turn>(), level = 0, peak = 0
   var legs = List<Leg>()
-  if keeps_legs { legs.reserve(queue.size) }
-  for at, entry in queue {
-    invariant follows(tasks, queue[..at], turns)
+  if keeps_legs { legs.reserve(ranking.size) }
+  for at, ranked in ranking {
+    invariant follows(tasks, ranking[..at], turns)
     invariant every task in 0..tasks.size {
-      progress[task].hills == hills_done(queue[..at], task)
+      progress[task].hills == hills_done(ranking[..at], task)
         and progress[task].steps == steps_done(turns, task)
     }
 
     invariant level == replay(tasks, turns).sum() and peak == peak_of(replay(tasks, turns))
-    invariant if keeps_legs { records(tasks, queue[..at], legs, turns) }
+    invariant if keeps_legs { records(tasks, ranking[..at], legs, turns) }
 
     // Every interleaving goes at least this high. proofs/lowest_peak.stet says why.
     invariant is_unavoidable(tasks, peak)
 
-    task = tasks[entry.task]
-    done = progress[entry.task]
+    task = tasks[ranked.task]
+    done = progress[ranked.task]
     hill = task.hills[done.hills]
     proof hill_in_outline(task.hills, task.changes, done.hills)
-    turn = Turn { task: entry.task, from: done.steps, to: done.steps + hill.step_count }
+    turn = Turn { task: ranked.task, from: done.steps, to: done.steps + hill.step_count }
     proof peak_of_joined(replay(tasks, turns), task.changes[turn.from..turn.to])
     spec before = turns
     push_turn(edit turns, turn, proof_only(tasks))
-    proof next_hill_is_unavoidable(tasks, queue, at, before, turns)
-    proof queue_lets_none_overtake(tasks, queue, at, turns)
+    proof next_hill_is_unavoidable(tasks, ranking, at, before, turns)
+    proof ranking_lets_none_overtake(tasks, ranking, at, turns)
     proof peaks_add_up(tasks, turns)
     proof valleys_add_up(tasks, turns)
 
-    progress[entry.task] = Progress { hills: done.hills + 1, steps: turn.to }
+    progress[ranked.task] = Progress { hills: done.hills + 1, steps: turn.to }
     peak = max(peak, level + hill.peak)
     level += hill.net
     if keeps_legs {
       leg = Leg { turn, peak: hill.peak, net: hill.net }
-      proof leg_is_recorded(tasks, queue, at, legs, before, leg)
+      proof leg_is_recorded(tasks, ranking, at, legs, before, leg)
       legs.push(leg)
     }
   }

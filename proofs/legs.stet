@@ -2,52 +2,52 @@
 
 part of parallel
 
-// Whether the legs are these entries' hills, and make up these turns.
-spec fn records(tasks: [Task], entries: [Entry], legs: [Leg], turns: [Turn]) -> Bool {
+// Whether the legs are this ranking's hills, and make up these turns.
+spec fn records(tasks: [Task], ranking: [RankedHill], legs: [Leg], turns: [Turn]) -> Bool {
   opaque
 
-  legs.size == entries.size
+  legs.size == ranking.size
     and are_legs(tasks, legs)
     and joined(turns_of(legs)) == turns
     and every at in 0..legs.size {
-      is_one_hill(tasks, legs[at].turn) and (legs[at].net < 0) == (entries[at].rank < 0)
+      is_one_hill(tasks, legs[at].turn) and (legs[at].net < 0) == (ranking[at].rank < 0)
     }
 }
 
 proof fn leg_is_recorded(
   tasks: [Task],
-  queue: [Entry],
+  ranking: [RankedHill],
   at: Int,
   legs: [Leg],
   turns: [Turn],
   leg: Leg,
 ) {
-  require has_every_hill(queue, tasks), is_by_rank(queue, tasks), 0 <= at < queue.size
-  require records(tasks, queue[..at], legs, turns), resumes(tasks, turns, leg.turn)
+  require has_every_hill(ranking, tasks), is_by_rank(ranking, tasks), 0 <= at < ranking.size
+  require records(tasks, ranking[..at], legs, turns), resumes(tasks, turns, leg.turn)
 
-  spec owner = queue[at].task
+  spec owner = ranking[at].task
   spec hills = tasks[owner].hills
-  spec done = hills_done(queue[..at], owner)
+  spec done = hills_done(ranking[..at], owner)
 
   require done < hills.size, leg.peak == hills[done].peak, leg.net == hills[done].net
   require leg.turn.task == owner,
     leg.turn.from == steps_in(hills, done),
     leg.turn.to == steps_in(hills, done + 1)
 
-  claim records(tasks, queue[..at + 1], legs + [leg], with_turn(turns, leg.turn))
+  claim records(tasks, ranking[..at + 1], legs + [leg], with_turn(turns, leg.turn))
 
-  prove hills[done].rank() == queue[at].rank by {
-    queue_splits_by_rank(tasks, queue, at, at, owner)
-    queue_splits_by_rank(tasks, queue, at, at + 1, owner)
+  prove hills[done].rank() == ranking[at].rank by {
+    cut_splits_by_rank(tasks, ranking, at, at, owner)
+    cut_splits_by_rank(tasks, ranking, at, at + 1, owner)
   }
 
   hill_in_outline(hills, tasks[owner].changes, done)
   joining_changes_no_step(tasks, turns_of(legs))
 }
 
-proof fn legs_are_the_hills(tasks: [Task], queue: [Entry], legs: [Leg], turns: [Turn]) {
-  require is_by_rank(queue, tasks),
-    records(tasks, queue, legs, turns),
+proof fn legs_are_the_hills(tasks: [Task], ranking: [RankedHill], legs: [Leg], turns: [Turn]) {
+  require is_by_rank(ranking, tasks),
+    records(tasks, ranking, legs, turns),
     is_interleaving(tasks, turns)
   claim are_legs(tasks, legs) and releases_come_first(legs)
   claim is_hill_by_hill(tasks, turns_of(legs)) and joined(turns_of(legs)) == turns

@@ -49,52 +49,54 @@ proof fn need_of_tasks(tasks: [Task], best: Schedule) {
   claim Work.side_by_side(tasks).needs(0, peak_of(run))
 }
 
-spec fn entries_of(tasks: [Task], count: Size) -> [Entry] {
+spec fn hills_by_task(tasks: [Task], count: Size) -> [RankedHill] {
   require count <= tasks.size
 
   if count == 0 { return [] }
-  entries_of(tasks, count - 1)
-    + tasks[count - 1].hills.map(hill => Entry { task: count - 1, rank: hill.rank() })
+  hills_by_task(tasks, count - 1)
+    + tasks[count - 1].hills.map(hill => RankedHill { task: count - 1, rank: hill.rank() })
 }
 
-spec fn hills_done(queue: [Entry], task: Int) -> Int { queue.count(entry => entry.task == task) }
-
-spec fn has_every_hill(queue: [Entry], tasks: [Task]) -> Bool {
-  (every entry in queue { entry.task < tasks.size })
-    and every task in 0..tasks.size { hills_done(queue, task) == tasks[task].hills.size }
+spec fn hills_done(ranking: [RankedHill], task: Int) -> Int {
+  ranking.count(ranked => ranked.task == task)
 }
 
-proof fn entries_have_every_hill(tasks: [Task], count: Size) {
+spec fn has_every_hill(ranking: [RankedHill], tasks: [Task]) -> Bool {
+  (every ranked in ranking { ranked.task < tasks.size })
+    and every task in 0..tasks.size { hills_done(ranking, task) == tasks[task].hills.size }
+}
+
+proof fn no_hill_is_missed(tasks: [Task], count: Size) {
   require count <= tasks.size
-  claim has_every_hill(entries_of(tasks, count), tasks[..count])
+  claim has_every_hill(hills_by_task(tasks, count), tasks[..count])
 
-  if count > 0 { entries_have_every_hill(tasks, count - 1) }
+  if count > 0 { no_hill_is_missed(tasks, count - 1) }
 }
 
-spec fn is_by_rank(queue: [Entry], tasks: [Task]) -> Bool {
+spec fn is_by_rank(ranking: [RankedHill], tasks: [Task]) -> Bool {
   tasks.size <= 1 << 48
-    and is_permutation(queue, entries_of(tasks, tasks.size))
-    and queue.sorted((a, b) => a.rank < b.rank)
+    and is_permutation(ranking, hills_by_task(tasks, tasks.size))
+    and ranking.sorted((a, b) => a.rank < b.rank)
 }
 
-// Whether the turns have run exactly these entries' hills.
-spec fn follows(tasks: [Task], entries: [Entry], turns: [Turn]) -> Bool {
+// Whether the turns have run exactly the hills in this ranking.
+spec fn follows(tasks: [Task], ranking: [RankedHill], turns: [Turn]) -> Bool {
   every task in 0..tasks.size {
-    hills_done(entries, task) <= tasks[task].hills.size
-      and steps_done(turns, task) == steps_in(tasks[task].hills, hills_done(entries, task))
+    hills_done(ranking, task) <= tasks[task].hills.size
+      and steps_done(turns, task) == steps_in(tasks[task].hills, hills_done(ranking, task))
   }
 }
 
-spec fn count_below(entries: [Entry], task: Int, rank: Int) -> Int {
-  entries.count(entry => entry.task == task and entry.rank < rank)
+spec fn count_below(ranking: [RankedHill], task: Int, rank: Int) -> Int {
+  ranking.count(ranked => ranked.task == task and ranked.rank < rank)
 }
 
-proof fn entries_have_every_rank(tasks: [Task], count: Size, task: Int, rank: Int) {
+proof fn no_rank_is_missed(tasks: [Task], count: Size, task: Int, rank: Int) {
   require count <= tasks.size, 0 <= task < tasks.size
-  claim count_below(entries_of(tasks, count), task, rank)
+  claim count_below(hills_by_task(tasks, count), task, rank)
     == if task < count { tasks[task].hills.count(hill => hill.rank() < rank) } else { 0 }
 
-  if count > 0 { entries_have_every_rank(tasks, count - 1, task, rank) }
+  if count > 0 { no_rank_is_missed(tasks, count - 1, task, rank) }
 }
 
 proof fn low_ranks_come_first(hills: [Hill], rank: Int) {
@@ -106,38 +108,38 @@ proof fn low_ranks_come_first(hills: [Hill], rank: Int) {
   if hills.size > 0 { low_ranks_come_first(hills[..hills.size - 1], rank) }
 }
 
-// Cutting the queue on either side of an entry cuts every task's hills at that entry's rank.
-proof fn queue_splits_by_rank(tasks: [Task], queue: [Entry], at: Int, cut: Int, task: Int) {
-  require is_by_rank(queue, tasks),
-    0 <= at < queue.size,
+// Cutting the ranking on either side of a hill cuts every task's hills at that hill's rank.
+proof fn cut_splits_by_rank(tasks: [Task], ranking: [RankedHill], at: Int, cut: Int, task: Int) {
+  require is_by_rank(ranking, tasks),
+    0 <= at < ranking.size,
     at <= cut <= at + 1,
     0 <= task < tasks.size
-  claim splits_at_rank(tasks[task].hills, hills_done(queue[..cut], task), queue[at].rank)
+  claim splits_at_rank(tasks[task].hills, hills_done(ranking[..cut], task), ranking[at].rank)
 
-  rank = queue[at].rank
-  prove count_below(queue[cut..], task, rank) == 0
-  prove count_below(queue, task, rank) <= hills_done(queue[..cut], task)
-  prove hills_done(queue[..cut], task) == count_below(queue[..cut], task, rank + 1)
-  prove hills_done(queue[..cut], task) <= count_below(queue, task, rank + 1)
-  entries_have_every_rank(tasks, tasks.size, task, rank)
-  entries_have_every_rank(tasks, tasks.size, task, rank + 1)
+  rank = ranking[at].rank
+  prove count_below(ranking[cut..], task, rank) == 0
+  prove count_below(ranking, task, rank) <= hills_done(ranking[..cut], task)
+  prove hills_done(ranking[..cut], task) == count_below(ranking[..cut], task, rank + 1)
+  prove hills_done(ranking[..cut], task) <= count_below(ranking, task, rank + 1)
+  no_rank_is_missed(tasks, tasks.size, task, rank)
+  no_rank_is_missed(tasks, tasks.size, task, rank + 1)
   low_ranks_come_first(tasks[task].hills, rank)
   low_ranks_come_first(tasks[task].hills, rank + 1)
 }
 
 proof fn next_hill_is_unavoidable(
   tasks: [Task],
-  queue: [Entry],
+  ranking: [RankedHill],
   at: Int,
   before: [Turn],
   after: [Turn],
 ) {
-  require has_every_hill(queue, tasks), is_by_rank(queue, tasks), 0 <= at < queue.size
-  require keeps_order(tasks, before), follows(tasks, queue[..at], before)
-  require keeps_order(tasks, after), follows(tasks, queue[..at + 1], after)
+  require has_every_hill(ranking, tasks), is_by_rank(ranking, tasks), 0 <= at < ranking.size
+  require keeps_order(tasks, before), follows(tasks, ranking[..at], before)
+  require keeps_order(tasks, after), follows(tasks, ranking[..at + 1], after)
 
-  spec owner = queue[at].task
-  spec done = hills_done(queue[..at], owner)
+  spec owner = ranking[at].task
+  spec done = hills_done(ranking[..at], owner)
 
   require done < tasks[owner].hills.size
 
@@ -147,9 +149,9 @@ proof fn next_hill_is_unavoidable(
 
   claim is_unavoidable(tasks, replay(tasks, before).sum() + hill.peak)
 
-  prove hill.rank() == queue[at].rank by {
-    queue_splits_by_rank(tasks, queue, at, at, owner)
-    queue_splits_by_rank(tasks, queue, at, at + 1, owner)
+  prove hill.rank() == ranking[at].rank by {
+    cut_splits_by_rank(tasks, ranking, at, at, owner)
+    cut_splits_by_rank(tasks, ranking, at, at + 1, owner)
   }
 
   task_climbs_its_hill(tasks[owner], done)
@@ -157,8 +159,8 @@ proof fn next_hill_is_unavoidable(
     prove every task in 0..tasks.size {
       must_climb(tasks[task], steps_done(before, task), hill.peak)
     } by {
-      queue_splits_by_rank(tasks, queue, at, at, task)
-      climb_lies_ahead(tasks[task], hills_done(queue[..at], task), hill)
+      cut_splits_by_rank(tasks, ranking, at, at, task)
+      climb_lies_ahead(tasks[task], hills_done(ranking[..at], task), hill)
     }
 
     climb_is_unavoidable(tasks, before, owner, hill.peak)
@@ -166,8 +168,8 @@ proof fn next_hill_is_unavoidable(
     prove every task in 0..tasks.size {
       must_descend(tasks[task], steps_done(after, task), hill.peak - hill.net)
     } by {
-      queue_splits_by_rank(tasks, queue, at, at + 1, task)
-      descent_lies_behind(tasks[task], hills_done(queue[..at + 1], task), hill)
+      cut_splits_by_rank(tasks, ranking, at, at + 1, task)
+      descent_lies_behind(tasks[task], hills_done(ranking[..at + 1], task), hill)
     }
 
     descent_is_unavoidable(tasks, after, owner, hill.peak - hill.net)

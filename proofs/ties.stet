@@ -2,38 +2,38 @@
 
 part of parallel
 
-spec fn has_ties_by_task(queue: [Entry]) -> Bool {
+spec fn has_ties_by_task(ranking: [RankedHill]) -> Bool {
   opaque
 
-  every j in 0..queue.size {
+  every j in 0..ranking.size {
     every i in 0..j {
-      if queue[i].rank == queue[j].rank { queue[i].task < queue[j].task }
+      if ranking[i].rank == ranking[j].rank { ranking[i].task < ranking[j].task }
     }
   }
 }
 
-proof fn entries_have_ties_by_task(tasks: [Task], count: Size) {
+proof fn ties_start_in_task_order(tasks: [Task], count: Size) {
   require count <= tasks.size
-  claim has_ties_by_task(entries_of(tasks, count))
+  claim has_ties_by_task(hills_by_task(tasks, count))
 
   if count > 0 {
-    entries_have_ties_by_task(tasks, count - 1)
-    entries_have_every_hill(tasks, count - 1)
+    ties_start_in_task_order(tasks, count - 1)
+    no_hill_is_missed(tasks, count - 1)
   }
 }
 
-proof fn sorting_keeps_ties_by_task(tasks: [Task], queue: [Entry]) {
+proof fn sorting_keeps_ties_by_task(tasks: [Task], ranking: [RankedHill]) {
   require tasks.size <= 1 << 48
-  require keeps_ties(queue, entries_of(tasks, tasks.size), (a, b) => a.rank < b.rank)
-  claim has_ties_by_task(queue)
+  require keeps_ties(ranking, hills_by_task(tasks, tasks.size), (a, b) => a.rank < b.rank)
+  claim has_ties_by_task(ranking)
 
-  // The entries were listed by task, and the sort is stable.
-  entries_have_ties_by_task(tasks, tasks.size)
+  // The hills were listed by task, and the sort is stable.
+  ties_start_in_task_order(tasks, tasks.size)
 }
 
-// Just after an entry has run, a task has run exactly its hills that rank below this.
-spec fn rank_reached(entry: Entry, task: Int) -> Int {
-  if task <= entry.task { entry.rank + 1 } else { entry.rank }
+// Just after a hill has run, a task has run exactly its hills that rank below this.
+spec fn rank_reached(ranked: RankedHill, task: Int) -> Int {
+  if task <= ranked.task { ranked.rank + 1 } else { ranked.rank }
 }
 
 spec fn has_run_below(task: Task, done: Int, rank: Int) -> Bool {
@@ -46,28 +46,28 @@ spec fn has_run_below(task: Task, done: Int, rank: Int) -> Bool {
   }
 }
 
-proof fn task_keeps_up(tasks: [Task], queue: [Entry], at: Int, turns: [Turn], task: Int) {
-  require is_by_rank(queue, tasks), has_ties_by_task(queue), 0 <= at < queue.size
-  require follows(tasks, queue[..at + 1], turns), 0 <= task < tasks.size
-  claim has_run_below(tasks[task], steps_done(turns, task), rank_reached(queue[at], task))
+proof fn task_keeps_up(tasks: [Task], ranking: [RankedHill], at: Int, turns: [Turn], task: Int) {
+  require is_by_rank(ranking, tasks), has_ties_by_task(ranking), 0 <= at < ranking.size
+  require follows(tasks, ranking[..at + 1], turns), 0 <= task < tasks.size
+  claim has_run_below(tasks[task], steps_done(turns, task), rank_reached(ranking[at], task))
 
-  rank = rank_reached(queue[at], task)
+  rank = rank_reached(ranking[at], task)
   hills = tasks[task].hills
-  cut = hills_done(queue[..at + 1], task)
-  prove count_below(queue[at + 1..], task, rank) == 0
-  prove cut == count_below(queue, task, rank)
-  entries_have_every_rank(tasks, tasks.size, task, rank)
+  cut = hills_done(ranking[..at + 1], task)
+  prove count_below(ranking[at + 1..], task, rank) == 0
+  prove cut == count_below(ranking, task, rank)
+  no_rank_is_missed(tasks, tasks.size, task, rank)
   low_ranks_come_first(hills, rank)
 }
 
-proof fn queue_lets_none_overtake(tasks: [Task], queue: [Entry], at: Int, turns: [Turn]) {
-  require is_by_rank(queue, tasks), has_ties_by_task(queue), 0 <= at < queue.size
-  require follows(tasks, queue[..at + 1], turns)
+proof fn ranking_lets_none_overtake(tasks: [Task], ranking: [RankedHill], at: Int, turns: [Turn]) {
+  require is_by_rank(ranking, tasks), has_ties_by_task(ranking), 0 <= at < ranking.size
+  require follows(tasks, ranking[..at + 1], turns)
   claim none_is_overtaken(tasks, turns)
 
   prove every task in 0..tasks.size {
-    has_run_below(tasks[task], steps_done(turns, task), rank_reached(queue[at], task))
+    has_run_below(tasks[task], steps_done(turns, task), rank_reached(ranking[at], task))
   } by {
-    task_keeps_up(tasks, queue, at, turns, task)
+    task_keeps_up(tasks, ranking, at, turns, task)
   }
 }
