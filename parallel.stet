@@ -19,7 +19,7 @@ import ./urgent {
 }
 import ./work { Work, stays_in }
 
-part proofs/legs, proofs/lowest_peak, proofs/parallel, proofs/ties
+part planner, proofs/legs, proofs/lowest_peak, proofs/parallel, proofs/ties
 
 pub data SideBySide {
   // Summarizes all the ways that the tasks can interleave.
@@ -70,20 +70,20 @@ pub fn SideBySide.of(tasks: [Task]) -> SideBySide fails TooLarge {
     }
   }
 
-  proof extent_of_tasks(tasks)
-  bounds = bounds_together(tasks)
-  (turns, best_peak, _) = take_turns(tasks, hills_by_rank(tasks), keeps_legs: false)
+  var planner = Planner.of(tasks)
+  planner.run_all()
   prove every order: Schedule {
     if is_interleaving(tasks, order.turns) {
-      peak_of(replay(tasks, order.turns)) <= bounds.highest
+      peak_of(replay(tasks, order.turns)) <= planner.bounds.highest
         and replay(tasks, order.turns).sum() == net
     }
   } by {
     nets_add_up(tasks, order.turns)
+    peaks_add_up(tasks, order.turns)
   }
 
-  proof need_of_tasks(tasks, Schedule { turns })
-  SideBySide { profile: Profile.with_fixed_net(bounds, best_peak, proof_only(whole)), turns }
+  proof extent_of_tasks(tasks)
+  planner.finish()
 }
 
 // Like `of`, but the task at the position `urgent` runs in one turn, at the earliest place among
@@ -127,124 +127,23 @@ pub fn SideBySide.with_urgent(tasks: [Task], urgent: Int) -> SideBySide fails To
     }
   }
 
-  proof extent_of_tasks(tasks)
-  bounds = bounds_together(tasks)
-  ranking = hills_by_rank(tasks)
-  (turns, best_peak, legs) = take_turns(tasks, ranking, keeps_legs: true)
-  proof legs_are_the_hills(tasks, ranking, legs, turns)
+  var planner = Planner.of(tasks)
+  legs = planner.run_all_as_legs()
+  spec ranking = planner.ranking
+  best_peak = planner.peak
+  plan = planner.finish()
+  proof legs_are_the_hills(tasks, ranking, legs, plan.turns)
   prove every usual: Schedule {
-    if is_usual_order(tasks, usual.turns) { usual.turns == turns }
+    if is_usual_order(tasks, usual.turns) { usual.turns == plan.turns }
   } by {
-    orders_are_the_same(tasks, usual.turns, turns)
+    orders_are_the_same(tasks, usual.turns, plan.turns)
   }
 
-  profile = Profile.with_fixed_net(bounds, best_peak, proof_only(whole))
   earliest = earliest_place(tasks, legs, urgent, best_peak)
-  proof urgent_turns_are_right(tasks, legs, urgent, earliest, Schedule { turns })
-  place = earliest else return SideBySide { profile, turns }
-  SideBySide { profile, turns: move_to(tasks, legs, urgent, place) }
+  proof urgent_turns_are_right(tasks, legs, urgent, earliest, Schedule { turns: plan.turns })
+  place = earliest else return plan
+  SideBySide { profile: take plan.profile, turns: move_to(tasks, legs, urgent, place) }
 }
 
 // The distance from every task being at its lowest to every task being at its highest.
 pub spec fn total_span(tasks: [Task]) -> Int { tasks.sum(task => span_of(task.changes)) }
-
-fn bounds_together(tasks: [Task]) -> Bounds fails TooLarge {
-  claim if succeeds { is_total(result, tasks) }
-  claim if total_span(tasks) > Int.max_value() { fails :amount } else { succeeds }
-
-  var bounds = Bounds.of([])
-  for at, task in tasks {
-    invariant is_total(bounds, tasks[..at])
-    invariant bounds.highest - bounds.lowest == total_span(tasks[..at])
-
-    prove total_span(tasks[at + 1..]) >= 0
-    prove total_span(tasks[..at]) + span_of(task.changes) <= total_span(tasks)
-    bounds = bounds.alongside(task.bounds)
-  }
-
-  bounds
-}
-
-// Stands for one hill in a ranking, which lists all the tasks' hills in the order that they run. A
-// task's ranks rise, so the nth that names a task is that task's nth hill.
-data RankedHill { task: Size, rank: Int }
-
-fn hills_by_rank(tasks: [Task]) -> List<RankedHill> {
-  claim has_every_hill(result, tasks) and is_by_rank(result, tasks) and has_ties_by_task(result)
-
-  var ranking = List<RankedHill>()
-  for at, task in tasks {
-    invariant ranking == hills_by_task(tasks, at)
-
-    ranking.append(task.hills.map(hill => RankedHill { task: at, rank: hill.rank() }))
-  }
-
-  proof no_hill_is_missed(tasks, tasks.size)
-  ranking.sort_by_int(ranked => ranked.rank)
-  proof sorting_keeps_ties_by_task(tasks, ranking)
-  ranking
-}
-
-data Progress { hills: Size = 0, steps: Int = 0 }
-
-// Runs the hills in the ranking's order. Returns the turns, their peak, and the legs if they're
-// wanted. Those are kept here because looking up each hill a second time would be slow.
-fn take_turns(
-  tasks: [Task],
-  ranking: [RankedHill],
-  keeps_legs: Bool,
-) -> (List<Turn>, Int, List<Leg>) {
-  proved require has_every_hill(ranking, tasks),
-    is_by_rank(ranking, tasks),
-    has_ties_by_task(ranking)
-  proved require total_extent(tasks).fits()
-  claim is_interleaving(tasks, result.0) and result.1 == peak_of(replay(tasks, result.0))
-  claim is_unavoidable(tasks, result.1)
-  claim runs_hills_in_order(tasks, result.0) and takes_longest_turns(result.0)
-  claim if keeps_legs { records(tasks, ranking, result.2, result.0) }
-
-  var progress = List.filled(tasks.size, Progress {}), turns = List<Turn>(), level = 0, peak = 0
-  var legs = List<Leg>()
-  if keeps_legs { legs.reserve(ranking.size) }
-  for at, ranked in ranking {
-    invariant follows(tasks, ranking[..at], turns)
-    invariant every task in 0..tasks.size {
-      progress[task].hills == hills_done(ranking[..at], task)
-        and progress[task].steps == steps_done(turns, task)
-    }
-
-    invariant level == replay(tasks, turns).sum() and peak == peak_of(replay(tasks, turns))
-    invariant if keeps_legs { records(tasks, ranking[..at], legs, turns) }
-
-    // Every interleaving goes at least this high. proofs/lowest_peak.stet says why.
-    invariant is_unavoidable(tasks, peak)
-
-    task = tasks[ranked.task]
-    done = progress[ranked.task]
-    hill = task.hills[done.hills]
-    proof hill_in_outline(task.hills, task.changes, done.hills)
-    turn = Turn { task: ranked.task, from: done.steps, to: done.steps + hill.step_count }
-    proof peak_of_joined(replay(tasks, turns), task.changes[turn.from..turn.to])
-    spec before = turns
-    push_turn(edit turns, turn, proof_only(tasks))
-    proof next_hill_is_unavoidable(tasks, ranking, at, before, turns)
-    proof ranking_lets_none_overtake(tasks, ranking, at, turns)
-    proof peaks_add_up(tasks, turns)
-    proof valleys_add_up(tasks, turns)
-
-    progress[ranked.task] = Progress { hills: done.hills + 1, steps: turn.to }
-    peak = max(peak, level + hill.peak)
-    level += hill.net
-    if keeps_legs {
-      leg = Leg { turn, peak: hill.peak, net: hill.net }
-      proof leg_is_recorded(tasks, ranking, at, legs, before, leg)
-      legs.push(leg)
-    }
-  }
-
-  prove every task in tasks { steps_in(task.hills, task.hills.size) == task.step_count } by {
-    outline_prefix(task.hills, task.changes, 0)
-  }
-
-  (turns, peak, legs)
-}

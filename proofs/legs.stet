@@ -14,6 +14,21 @@ spec fn records(tasks: [Task], ranking: [RankedHill], legs: [Leg], turns: [Turn]
     }
 }
 
+// Whether the leg is the hill at this position in the ranking.
+spec fn is_leg_at(tasks: [Task], ranking: [RankedHill], at: Int, leg: Leg) -> Bool {
+  require has_every_hill(ranking, tasks), 0 <= at < ranking.size
+
+  owner = ranking[at].task
+  hills = tasks[owner].hills
+  done = hills_done(ranking[..at], owner)
+  done < hills.size
+    and leg.peak == hills[done].peak
+    and leg.net == hills[done].net
+    and leg.turn.task == owner
+    and leg.turn.from == steps_in(hills, done)
+    and leg.turn.to == steps_in(hills, done + 1)
+}
+
 proof fn leg_is_recorded(
   tasks: [Task],
   ranking: [RankedHill],
@@ -24,18 +39,12 @@ proof fn leg_is_recorded(
 ) {
   require has_every_hill(ranking, tasks), is_by_rank(ranking, tasks), 0 <= at < ranking.size
   require records(tasks, ranking[..at], legs, turns), resumes(tasks, turns, leg.turn)
-
-  spec owner = ranking[at].task
-  spec hills = tasks[owner].hills
-  spec done = hills_done(ranking[..at], owner)
-
-  require done < hills.size, leg.peak == hills[done].peak, leg.net == hills[done].net
-  require leg.turn.task == owner,
-    leg.turn.from == steps_in(hills, done),
-    leg.turn.to == steps_in(hills, done + 1)
-
+  require is_leg_at(tasks, ranking, at, leg)
   claim records(tasks, ranking[..at + 1], legs + [leg], with_turn(turns, leg.turn))
 
+  owner = ranking[at].task
+  hills = tasks[owner].hills
+  done = hills_done(ranking[..at], owner)
   prove hills[done].rank() == ranking[at].rank by {
     cut_splits_by_rank(tasks, ranking, at, at, owner)
     cut_splits_by_rank(tasks, ranking, at, at + 1, owner)

@@ -87,6 +87,15 @@ spec fn follows(tasks: [Task], ranking: [RankedHill], turns: [Turn]) -> Bool {
   }
 }
 
+proof fn every_step_has_run(tasks: [Task], ranking: [RankedHill], turns: [Turn]) {
+  require has_every_hill(ranking, tasks), follows(tasks, ranking, turns), keeps_order(tasks, turns)
+  claim is_interleaving(tasks, turns)
+
+  prove every task in tasks { steps_in(task.hills, task.hills.size) == task.step_count } by {
+    outline_prefix(task.hills, task.changes, 0)
+  }
+}
+
 spec fn count_below(ranking: [RankedHill], task: Int, rank: Int) -> Int {
   ranking.count(ranked => ranked.task == task and ranked.rank < rank)
 }
