@@ -62,8 +62,9 @@ internal fn push_hill(
 
 // The claims above are written in these terms.
 
-// The order that `rank` packs into one number. Two hills tie if neither is the more urgent.
-pub spec fn Hill.is_more_urgent(self, other: Hill) -> Bool {
+// Whether this hill goes first, in the order that `rank` packs into one number. Two hills tie if
+// neither outranks the other.
+pub spec fn Hill.outranks(self, other: Hill) -> Bool {
   if @net < 0 {
     other.net >= 0 or @peak < other.peak
   } else {
@@ -72,7 +73,7 @@ pub spec fn Hill.is_more_urgent(self, other: Hill) -> Bool {
 }
 
 // The same order, for any two stretches of steps.
-spec fn is_more_urgent(run: [Int], other: [Int]) -> Bool {
+spec fn stretch_outranks(run: [Int], other: [Int]) -> Bool {
   if run.sum() < 0 {
     other.sum() >= 0 or peak_of(run) < peak_of(other)
   } else {
@@ -92,7 +93,7 @@ internal spec fn Hill.summarizes(self, run: [Int]) -> Bool {
 spec fn is_indivisible(run: [Int]) -> Bool {
   opaque
 
-  every cut in 1..run.size { not is_more_urgent(run[..cut], run[cut..]) }
+  every cut in 1..run.size { not stretch_outranks(run[..cut], run[cut..]) }
 }
 
 // A hill goes below its start only after its peak, and is below its end only before its peak.

@@ -141,7 +141,8 @@ pub spec fn none_is_overtaken(tasks: [Task], turns: [Turn]) -> Bool {
   }
 }
 
-// The more urgent hill goes first. If they tie, it's the one whose task is earlier in the list.
+// The hill that outranks the other goes first. If they tie, it's the one whose task is earlier in
+// the list.
 pub spec fn goes_no_later(hill: Hill, task: Int, other: Hill, other_task: Int) -> Bool {
-  hill.is_more_urgent(other) or (not other.is_more_urgent(hill) and task <= other_task)
+  hill.outranks(other) or (not other.outranks(hill) and task <= other_task)
 }

@@ -162,13 +162,13 @@ test "work with an urgent task is still refused if it's too large" {
   expect SideBySide.with_urgent([huge, huge], urgent: 0) fails :amount
 }
 
-test "an urgent task keeps its usual place if what it leaves in use would raise the peak" {
+test "an urgent task waits for a hill that wouldn't fit on what it leaves in use" {
   plan = plan_of([[10, -10], [5]], urgent: 1)
   expect plan.turns_text() == "0: 0..2, 1: 0..1"
   expect plan.has_totals(best: 10, worst: 15, net: 5)
 }
 
-test "an urgent task keeps its usual place if it needs what another releases" {
+test "an urgent task waits until another has released the room that it needs" {
   plan = plan_of([[-1], [5, -5]], urgent: 1)
   expect plan.turns_text() == "0: 0..1, 1: 0..2"
   expect plan.has_totals(best: 4, worst: 5, net: -1)

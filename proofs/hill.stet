@@ -51,17 +51,22 @@ proof fn joining_keeps_slopes(first: Hill, second: Hill, a: [Int], b: [Int], don
 }
 
 proof fn joining_is_indivisible(a: [Int], b: [Int]) {
-  require is_indivisible(a), is_indivisible(b), not is_more_urgent(a, b)
+  require is_indivisible(a), is_indivisible(b), not stretch_outranks(a, b)
   claim is_indivisible(a + b)
 
-  prove every cut in 1..a.size + b.size { not is_more_urgent((a + b)[..cut], (a + b)[cut..]) } by {
+  prove every cut in 1..a.size + b.size {
+    not stretch_outranks((a + b)[..cut], (a + b)[cut..])
+  } by {
     joining_leaves_no_cut(a, b, cut)
   }
 }
 
 proof fn joining_leaves_no_cut(a: [Int], b: [Int], cut: Int) {
-  require is_indivisible(a), is_indivisible(b), not is_more_urgent(a, b), 0 < cut < a.size + b.size
-  claim not is_more_urgent((a + b)[..cut], (a + b)[cut..])
+  require is_indivisible(a),
+    is_indivisible(b),
+    not stretch_outranks(a, b),
+    0 < cut < a.size + b.size
+  claim not stretch_outranks((a + b)[..cut], (a + b)[cut..])
 
   if cut < a.size {
     peak_of_joined(a[cut..], b)

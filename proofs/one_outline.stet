@@ -17,7 +17,7 @@ internal proof fn outlines_are_the_same(one: [Hill], other: [Hill], run: [Int]) 
   }
 }
 
-// A longer stretch could be cut where the last hill starts, since all before that is more urgent.
+// A longer stretch could be cut where the last hill starts, since all before that outranks it.
 proof fn last_hill_is_longest(hills: [Hill], run: [Int], from: Int) {
   require outlines(hills, run), ranks_rise(hills), hills.size > 0
   require 0 <= from < run.size, is_indivisible(run[from..])
@@ -26,25 +26,19 @@ proof fn last_hill_is_longest(hills: [Hill], run: [Int], from: Int) {
   start = run.size - hills[hills.size - 1].step_count
   if from < start {
     earlier = hills[..hills.size - 1]
-    every_ending_is_more_urgent(earlier, run[..start], from, hills[hills.size - 1], run[start..])
+    every_ending_outranks(earlier, run[..start], from, hills[hills.size - 1], run[start..])
   }
 }
 
-proof fn every_ending_is_more_urgent(
-  hills: [Hill],
-  run: [Int],
-  from: Int,
-  next: Hill,
-  steps: [Int],
-) {
+proof fn every_ending_outranks(hills: [Hill], run: [Int], from: Int, next: Hill, steps: [Int]) {
   require outlines(hills, run), 0 <= from < run.size, next.summarizes(steps)
   require every hill in hills { hill.rank() < next.rank() }
-  claim is_more_urgent(run[from..], steps)
+  claim stretch_outranks(run[from..], steps)
 
   if hills.last() is some(last) {
     start = run.size - last.step_count
     if from < start {
-      every_ending_is_more_urgent(hills[..hills.size - 1], run[..start], from, next, steps)
+      every_ending_outranks(hills[..hills.size - 1], run[..start], from, next, steps)
       peak_of_joined(run[..start][from..], run[start..])
     } else if from > start {
       cut = from - start

@@ -1,4 +1,4 @@
-// Why the hills run in order of urgency, and those that tie run in the order of their tasks.
+// Why the hills run in order of rank, and those that tie run in the order of their tasks.
 
 part of parallel
 
