@@ -7,7 +7,7 @@ import ./run {
 }
 import ./task { Task }
 
-part proofs/extreme_levels, proofs/interleaving, proofs/moving, proofs/one_order, proofs/others
+part proofs/extreme_levels, proofs/interleaving, proofs/one_order
 
 // Run the steps `from..to` of the task at this position in the list, while the others wait.
 pub data Turn { task: Size, from: Int, to: Int }
@@ -75,32 +75,10 @@ pub spec fn has_peak(tasks: [Task], turns: [Turn], peak: Int) -> Bool {
   is_interleaving(tasks, turns) and peak_of(replay(tasks, turns)) == peak
 }
 
-// Whether `others` is the list with an empty task in place of this one, so that no number changes.
-pub spec fn leaves_out(others: [Task], tasks: [Task], task: Size) -> Bool {
-  task < others.size
-    and others.size == tasks.size
-    and others[task].step_count == 0
-    and every at in 0..tasks.size { at == task or identical(others[at], tasks[at]) }
-}
-
-// The turn that runs all of a task, unless it has no steps.
-pub spec fn all_at_once(tasks: [Task], task: Size) -> [Turn] {
-  require task < tasks.size
-
-  if tasks[task].step_count == 0 {
-    []
-  } else {
-    [Turn { task, from: 0, to: tasks[task].step_count }]
-  }
-}
-
-// The other tasks' turns, joined where only this task came between two of the same task's.
-pub spec fn without_task(turns: [Turn], task: Int?) -> [Turn] {
-  claim every turn in result { task != turn.task }
-
+// The same steps, with each task's neighboring turns made into one.
+pub spec fn joined(turns: [Turn]) -> [Turn] {
   last = turns.last() else return []
-  earlier = without_task(turns[..turns.size - 1], task)
-  if task == last.task { earlier } else { with_turn(earlier, last) }
+  with_turn(joined(turns[..turns.size - 1]), last)
 }
 
 pub spec fn with_turn(turns: [Turn], turn: Turn) -> [Turn] {

@@ -4,18 +4,18 @@ import ./bounds { Bounds, TooLarge }
 import ./extent { Extent }
 import ./hill { Hill, hill_in_outline, outline_prefix, outlines, ranks_rise, steps_in }
 import ./interleaving {
-  Schedule, Turn, all_at_once, extremes_are_reached, has_peak, in_use, is_interleaving,
-  is_usual_order, keeps_order, level_at, levels_add_up, nets_add_up, none_is_overtaken,
+  Schedule, Turn, extremes_are_reached, has_peak, in_use, is_interleaving, is_usual_order, joined,
+  joining_changes_no_step, keeps_order, level_at, levels_add_up, nets_add_up, none_is_overtaken,
   orders_are_the_same, peaks_add_up, push_turn, replay, resumes, runs_hills_in_order, steps_done,
-  takes_longest_turns, valleys_add_up, with_turn, without_task,
+  takes_longest_turns, valleys_add_up, with_turn,
 }
 import ./profile { Profile }
 import ./run { peak_of, peak_of_joined, span_of, valley_of }
 import ./task { Task }
 import ./urgent {
-  Leg, are_legs, earliest_place, first_fit_is_an_interleaving, first_fit_is_earliest,
-  first_fit_is_no_later, is_earliest, is_first_fit, is_hill_by_hill, is_one_hill, joined,
-  joining_changes_no_step, move_to, releases_come_first, turns_at, turns_of, wait_of,
+  Leg, all_at_once, are_legs, earliest_place, first_fit_is_an_interleaving, first_fit_is_earliest,
+  first_fit_is_no_later, is_earliest, is_first_fit, is_hill_by_hill, is_one_hill, move_to,
+  releases_come_first, turns_at, turns_of, wait_of, without_task,
 }
 import ./work { Work, stays_in }
 

@@ -4,16 +4,16 @@ import ./bounds { Count }
 import ./extent { repeats_split }
 import ./frontier { Spare }
 import ./hill { outlines_are_the_same }
-import ./interleaving {
-  Schedule, all_at_once, has_peak, is_interleaving, leaves_out, others_get_their_own_turns, replay,
-  rest_interleaves_the_others, without_task,
-}
+import ./interleaving { Schedule, has_peak, is_interleaving, replay }
 import ./parallel { SideBySide }
 import ./profile { Profile }
 import ./queue { Queue, Workers, in_sequence, one_worker_is_a_sequence, peak_rises_with_workers }
 import ./run { peak_is_highest_level, peak_of, peak_of_joined, span_of_joined }
 import ./task { Task }
-import ./urgent { wait_of }
+import ./urgent {
+  all_at_once, leaves_out, others_get_their_own_turns, rest_interleaves_the_others, wait_of,
+  without_task,
+}
 import ./work { Run }
 
 pub proof fn profile_covers_its_runs(profile: Profile, changes: [Int]) {

@@ -2,14 +2,15 @@
 
 import ./hill { steps_in }
 import ./interleaving {
-  Turn, adding_keeps_order, all_at_once, has_peak, is_interleaving, keeps_order, peaks_add_up,
-  prefix_keeps_order, push_turn, removing_keeps_order, replay, resumes, steps_done,
-  takes_longest_turns, valleys_add_up, with_turn, without_task,
+  Schedule, Turn, adding_keeps_order, has_peak, is_interleaving, is_usual_order, joined,
+  joining_changes_no_step, keeps_order, none_is_overtaken, orders_are_the_same, peaks_add_up,
+  prefix_keeps_order, push_turn, replay, resumes, runs_hills_in_order, steps_done,
+  takes_longest_turns, valleys_add_up, with_turn,
 }
 import ./run { peak_of, peak_of_joined, valley_of }
 import ./task { Task }
 
-part proofs/no_later, proofs/urgent
+part proofs/going_first, proofs/no_later, proofs/others, proofs/urgent
 
 // One hill, as a turn of its own. A place is how many of these come before it in the usual order.
 internal data Leg { turn: Turn, peak: Int, net: Int }
@@ -75,6 +76,34 @@ internal fn move_to(tasks: [Task], legs: [Leg], urgent: Size, place: Size) -> Li
 
 // The claims about an urgent task are written in these terms.
 
+// Whether `others` is the list with an empty task in place of this one, so that no number changes.
+pub spec fn leaves_out(others: [Task], tasks: [Task], task: Size) -> Bool {
+  task < others.size
+    and others.size == tasks.size
+    and others[task].step_count == 0
+    and every at in 0..tasks.size { at == task or identical(others[at], tasks[at]) }
+}
+
+// The turn that runs all of a task, unless it has no steps.
+pub spec fn all_at_once(tasks: [Task], task: Size) -> [Turn] {
+  require task < tasks.size
+
+  if tasks[task].step_count == 0 {
+    []
+  } else {
+    [Turn { task, from: 0, to: tasks[task].step_count }]
+  }
+}
+
+// The other tasks' turns, joined where only this task came between two of the same task's.
+pub spec fn without_task(turns: [Turn], task: Int) -> [Turn] {
+  claim every turn in result { task != turn.task }
+
+  last = turns.last() else return []
+  earlier = without_task(turns[..turns.size - 1], task)
+  if task == last.task { earlier } else { with_turn(earlier, last) }
+}
+
 // Whether the turns are an interleaving in which each turn runs exactly one hill.
 pub spec fn is_hill_by_hill(tasks: [Task], turns: [Turn]) -> Bool {
   is_interleaving(tasks, turns) and every turn in turns { is_one_hill(tasks, turn) }
@@ -86,9 +115,6 @@ pub spec fn is_one_hill(tasks: [Task], turn: Turn) -> Bool {
       and turn.to == steps_in(tasks[turn.task].hills, at + 1)
   }
 }
-
-// The same steps, with each task's neighboring turns made into one.
-pub spec fn joined(turns: [Turn]) -> [Turn] { without_task(turns, none) }
 
 // The other tasks' turns, with the whole of this task after those that were among the first
 // `place`.

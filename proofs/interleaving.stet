@@ -106,3 +106,35 @@ internal proof fn valleys_add_up(tasks: [Task], turns: [Turn]) {
     valley_of_joined(changes[..last.to], changes[last.to..])
   }
 }
+
+internal proof fn prefix_keeps_order(tasks: [Task], turns: [Turn], count: Int) {
+  require keeps_order(tasks, turns), 0 <= count <= turns.size
+  claim keeps_order(tasks, turns[..count])
+
+  if count < turns.size { prefix_keeps_order(tasks, turns[..turns.size - 1], count) }
+}
+
+internal proof fn adding_keeps_order(tasks: [Task], turns: [Turn], turn: Turn) {
+  require keeps_order(tasks, turns), resumes(tasks, turns, turn)
+
+  spec longer = with_turn(turns, turn)
+  claim keeps_order(tasks, longer)
+  claim replay(tasks, longer) == replay(tasks, turns) + tasks[turn.task].changes[turn.from..turn.to]
+  claim every task in 0..tasks.size {
+    steps_done(longer, task) == if task == turn.task { turn.to } else { steps_done(turns, task) }
+  }
+
+  claim if takes_longest_turns(turns) { takes_longest_turns(longer) }
+}
+
+internal proof fn joining_changes_no_step(tasks: [Task], turns: [Turn]) {
+  require keeps_order(tasks, turns)
+  claim keeps_order(tasks, joined(turns)) and replay(tasks, joined(turns)) == replay(tasks, turns)
+  claim takes_longest_turns(joined(turns))
+  claim every task in 0..tasks.size { steps_done(joined(turns), task) == steps_done(turns, task) }
+
+  if turns.last() is some(last) {
+    earlier = turns[..turns.size - 1]
+    joining_changes_no_step(tasks, earlier)
+  }
+}

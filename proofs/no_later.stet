@@ -93,19 +93,31 @@ proof fn turn_adds_its_steps(tasks: [Task], turns: [Turn], turn: Turn, urgent: I
   claim wait_of(with_turn(turns, turn), urgent) == wait_of(turns + [turn], urgent)
 }
 
-proof fn removing_keeps_the_wait(tasks: [Task], turns: [Turn], removed: Int?, urgent: Int) {
-  require keeps_order(tasks, turns), removed is none or removed == urgent
-
-  spec rest = without_task(turns, removed)
-  claim others_steps(rest, urgent) == others_steps(turns, urgent)
-  claim wait_of(rest, urgent) == if removed is none { wait_of(turns, urgent) } else { 0 }
+proof fn joining_keeps_the_wait(tasks: [Task], turns: [Turn], urgent: Int) {
+  require keeps_order(tasks, turns)
+  claim others_steps(joined(turns), urgent) == others_steps(turns, urgent)
+  claim wait_of(joined(turns), urgent) == wait_of(turns, urgent)
 
   if turns.last() is some(last) {
     earlier = turns[..turns.size - 1]
-    removing_keeps_the_wait(tasks, earlier, removed, urgent)
-    removing_keeps_order(tasks, earlier, removed)
-    if removed != last.task {
-      turn_adds_its_steps(tasks, without_task(earlier, removed), last, urgent)
+    joining_keeps_the_wait(tasks, earlier, urgent)
+    joining_changes_no_step(tasks, earlier)
+    turn_adds_its_steps(tasks, joined(earlier), last, urgent)
+  }
+}
+
+proof fn removing_keeps_the_others_steps(tasks: [Task], turns: [Turn], urgent: Int) {
+  require keeps_order(tasks, turns)
+
+  spec rest = without_task(turns, urgent)
+  claim others_steps(rest, urgent) == others_steps(turns, urgent) and wait_of(rest, urgent) == 0
+
+  if turns.last() is some(last) {
+    earlier = turns[..turns.size - 1]
+    removing_keeps_the_others_steps(tasks, earlier, urgent)
+    removing_keeps_order(tasks, earlier, urgent)
+    if last.task != urgent {
+      turn_adds_its_steps(tasks, without_task(earlier, urgent), last, urgent)
     }
   }
 }
@@ -116,7 +128,7 @@ proof fn moved_waits_for_its_place(tasks: [Task], turns: [Turn], urgent: Size, p
     <= others_steps(turns[..place], urgent)
 
   if turns.size == place {
-    removing_keeps_the_wait(tasks, turns, urgent, urgent)
+    removing_keeps_the_others_steps(tasks, turns, urgent)
     steps_only_add(tasks, turns, urgent, 0)
   } else {
     earlier = turns[..turns.size - 1]
@@ -182,6 +194,6 @@ internal proof fn first_fit_is_no_later(
     prefix_keeps_order(tasks, hills, end)
     steps_only_add(tasks, hills[..end], urgent, first)
     usual_waits_for_its_end(legs, urgent)
-    removing_keeps_the_wait(tasks, hills, none, urgent)
+    joining_keeps_the_wait(tasks, hills, urgent)
   }
 }

@@ -1,6 +1,6 @@
 // Why the turns that follow an urgent task are those of a list that doesn't have it.
 
-part of interleaving
+part of urgent
 
 proof fn others_run_alike(tasks: [Task], others: [Task], urgent: Size, turns: [Turn]) {
   require leaves_out(others, tasks, urgent), keeps_order(tasks, turns)
@@ -50,7 +50,7 @@ internal proof fn others_get_their_own_turns(
   )
 
   removing_keeps_order(tasks, usual.turns, urgent)
-  moving_keeps_order(tasks, usual.turns, urgent)
+  any_task_can_go_first(tasks, usual.turns, urgent)
   others_run_alike(tasks, others, urgent, without_task(usual.turns, urgent))
   others_keep_their_order(tasks, others, urgent, usual.turns)
   orders_are_the_same(others, without_task(usual.turns, urgent), rest)

@@ -160,17 +160,23 @@ proof fn removing_skips_a_turn(turns: [Turn], turn: Turn, urgent: Int) {
     == if turn.task == urgent { rest } else { with_turn(rest, turn) }
 }
 
-proof fn removing_twice(turns: [Turn], first: Int?, urgent: Int) {
-  require first is none or first == urgent
-  claim without_task(without_task(turns, first), urgent) == without_task(turns, urgent)
+proof fn removing_twice(turns: [Turn], urgent: Int) {
+  claim without_task(without_task(turns, urgent), urgent) == without_task(turns, urgent)
+
+  if turns.size > 0 { removing_twice(turns[..turns.size - 1], urgent) }
+}
+
+proof fn joining_leaves_the_others(turns: [Turn], urgent: Int) {
+  claim without_task(joined(turns), urgent) == without_task(turns, urgent)
 
   if turns.last() is some(last) {
     earlier = turns[..turns.size - 1]
-    removing_twice(earlier, first, urgent)
+    joining_leaves_the_others(earlier, urgent)
+    removing_skips_a_turn(joined(earlier), last, urgent)
   }
 }
 
-proof fn moving_leaves_the_others(tasks: [Task], turns: [Turn], urgent: Size, place: Int) {
+proof fn moved_leaves_the_others(tasks: [Task], turns: [Turn], urgent: Size, place: Int) {
   require urgent < tasks.size
 
   spec moved = moved_to(tasks, turns, urgent, place)
@@ -180,22 +186,11 @@ proof fn moving_leaves_the_others(tasks: [Task], turns: [Turn], urgent: Size, pl
   }
 
   if turns.size <= max(place, 0) {
-    removing_twice(turns, urgent, urgent)
+    removing_twice(turns, urgent)
   } else {
     earlier = turns[..turns.size - 1]
-    moving_leaves_the_others(tasks, earlier, urgent, place)
+    moved_leaves_the_others(tasks, earlier, urgent, place)
     removing_skips_a_turn(moved_to(tasks, earlier, urgent, place), turns[turns.size - 1], urgent)
-  }
-}
-
-internal proof fn joining_changes_no_step(tasks: [Task], turns: [Turn]) {
-  require keeps_order(tasks, turns)
-  claim keeps_order(tasks, joined(turns)) and replay(tasks, joined(turns)) == replay(tasks, turns)
-  claim every task in 0..tasks.size { steps_done(joined(turns), task) == steps_done(turns, task) }
-
-  if turns.last() is some(last) {
-    earlier = turns[..turns.size - 1]
-    joining_changes_no_step(tasks, earlier)
   }
 }
 
@@ -225,14 +220,13 @@ internal proof fn first_fit_is_an_interleaving(
   claim peak_of(replay(tasks, turns)) <= peak
   claim without_task(turns, urgent) == without_task(joined(turns_of(legs)), urgent)
 
-  removing_twice(turns_of(legs), none, urgent)
+  joining_leaves_the_others(turns_of(legs), urgent)
   if place is some(first) {
     moved_keeps_order(tasks, turns_of(legs), urgent, first)
     moved_adds_up(tasks, legs, urgent, first)
-    moving_leaves_the_others(tasks, turns_of(legs), urgent, first)
+    moved_leaves_the_others(tasks, turns_of(legs), urgent, first)
   } else {
     joining_changes_no_step(tasks, turns_of(legs))
-    removing_keeps_order(tasks, turns_of(legs), none)
   }
 }
 
@@ -264,6 +258,6 @@ internal proof fn first_fit_is_earliest(
     moved_adds_up(tasks, legs, urgent, other)
   }
 
-  removing_twice(hills, none, urgent)
-  moving_leaves_the_others(tasks, hills, urgent, 0)
+  joining_leaves_the_others(hills, urgent)
+  moved_leaves_the_others(tasks, hills, urgent, 0)
 }
