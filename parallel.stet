@@ -58,7 +58,6 @@ pub fn SideBySide.of(tasks: [Task]) -> SideBySide fails TooLarge {
       if is_interleaving(tasks, order.turns) {
         run = replay(tasks, order.turns)
         result.profile.best_peak() <= peak_of(run) <= result.profile.worst_peak()
-          and result.profile.covers(run)
       }
     }
   }

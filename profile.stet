@@ -1,4 +1,8 @@
 // Summaries of work, and the ways to combine them.
+//
+// A profile is right if its answers are exact for its `work`. So each call that makes a profile
+// claims which work that is, and each question claims that it's exact over that work's runs. The
+// other claims only give the arithmetic, from which proved.stet gets its laws.
 
 import ./bounds { Bounds, Count, TooLarge }
 import ./choices { Choices }
@@ -29,9 +33,7 @@ pub fn Profile.of(changes: [Int]) -> Profile fails TooLarge {
   claim if whole.fits() { succeeds and result.work == whole } else { fails :amount }
   claim never panics
   claim if succeeds {
-    result.covers(changes)
-      and result.best_peak() == peak_of(changes)
-      and result.worst_peak() == peak_of(changes)
+    result.best_peak() == peak_of(changes) and result.worst_peak() == peak_of(changes)
   }
 
   claim if succeeds {
@@ -199,11 +201,4 @@ pub spec fn Profile.need(self, spare: Int) -> Int { @choices.need(spare) }
 
 pub spec fn Profile.need_of_rounds(self, count: Int, spare: Int) -> Int {
   @choices.need_of_rounds(count, spare)
-}
-
-// Whether a run is within what the profile reports. proved.stet shows that each of its runs is.
-pub spec fn Profile.covers(self, run: [Int]) -> Bool {
-  peak_of(run) <= @worst_peak() and @min_net() <= run.sum() <= @max_net() and every spare: Spare {
-    @need(spare.amount) <= max(peak_of(run), run.sum() + spare.amount)
-  }
 }

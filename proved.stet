@@ -2,7 +2,6 @@
 
 import ./bounds { Count }
 import ./extent { repeats_split }
-import ./frontier { Spare }
 import ./hill { outlines_are_the_same }
 import ./interleaving { Schedule, has_peak, is_interleaving, replay }
 import ./parallel { SideBySide }
@@ -16,68 +15,11 @@ import ./urgent {
 }
 import ./work { Run }
 
-pub proof fn profile_covers_its_runs(profile: Profile, changes: [Int]) {
-  require profile.work.has_run(changes)
-  claim profile.covers(changes)
-}
-
-pub proof fn safe_work_never_runs_out(work: Profile, capacity: Int, changes: [Int]) {
-  require work.covers(changes), work.is_safe(capacity)
+pub proof fn safe_work_never_runs_out(profile: Profile, capacity: Int, changes: [Int]) {
+  require profile.work.has_run(changes), profile.is_safe(capacity)
   claim every done in 0..=changes.size { changes[..done].sum() <= capacity }
 
   peak_is_highest_level(changes)
-}
-
-pub proof fn no_run_beats_the_best_peak(work: Profile, changes: [Int]) {
-  require work.covers(changes)
-  claim work.best_peak() <= peak_of(changes)
-}
-
-pub proof fn sequence_covers_its_runs(a: Profile, b: Profile, run_a: [Int], run_b: [Int]) {
-  require a.covers(run_a), b.covers(run_b)
-  claim if a.then(b) returns both { both.covers(run_a + run_b) }
-
-  peak_of_joined(run_a, run_b)
-}
-
-pub proof fn choice_covers_its_runs(a: Profile, b: Profile, changes: [Int]) {
-  require a.covers(changes) or b.covers(changes)
-  claim if a.or(b) returns either { either.covers(changes) }
-}
-
-pub proof fn repetition_covers_its_runs(body: Profile, count: Count, rounds: [List<Int>]) {
-  require rounds.size == count, every round in rounds { body.covers(round) }
-  claim if body.repeated(count) returns all { all.covers(rounds.flat_map(round => round)) }
-
-  rounds_add_up(body, rounds)
-}
-
-proof fn rounds_add_up(body: Profile, rounds: [List<Int>]) {
-  require every round in rounds { body.covers(round) }
-
-  spec changes = rounds.flat_map(round => round)
-  claim rounds.size * body.min_net() <= changes.sum() <= rounds.size * body.max_net()
-  claim rounds.is_empty()
-    or peak_of(changes) <= body.worst_peak() + (rounds.size - 1) * max(body.max_net(), 0)
-  claim every spare: Spare {
-    body.need_of_rounds(rounds.size, spare.amount)
-      <= max(peak_of(changes), changes.sum() + spare.amount)
-  }
-
-  if rounds.first() is some(first) {
-    rounds_add_up(body, rounds[1..])
-    peak_of_joined(first, rounds[1..].flat_map(round => round))
-  }
-}
-
-pub proof fn repeating_is_sequencing(body: Profile, count: Count) {
-  require count > 0
-  claim if body.repeated(count) returns all and body.repeated(count - 1) returns earlier {
-    earlier.then(body).worst_peak() == all.worst_peak()
-  }
-
-  // This spares a long search.
-  repeats_split(body.extent(), count - 1, 1)
 }
 
 // Either both groupings are refused, or they report the same.

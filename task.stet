@@ -120,7 +120,7 @@ pub fn Task.net(self) -> Int {
 
 // The task as a profile, to combine with work that has alternatives.
 pub fn Task.profile(self) -> Profile {
-  claim result.covers(@changes) and result.best_peak() == @peak() and result.worst_peak() == @peak()
+  claim result.best_peak() == @peak() and result.worst_peak() == @peak()
   claim result.work == Work.steps(@changes)
 
   Profile.with_fixed_net(@bounds, @peak(), proof_only(Work.steps(@changes)))
