@@ -129,11 +129,11 @@ fn main() {
 ## Speed
 A repetition is never written out, so a count of 10^18 is fine. A million tasks of ten steps are interleaved in about a second, with or without an urgent one (bench/main.stet). `worst_peak`, `is_safe` and the nets take constant time.
 
-A queue's copies and workers aren't written out either, and its jobs' best peaks are never needed. With 100,000 entries, `most_workers` takes under a second, and each other question under 30 ms (bench/pool.stet).
+A queue's copies and workers aren't written out either, and its jobs' best peaks are never needed. With 100,000 entries, `most_workers` takes under a second, and each other question under 30 ms (bench/checks/queues.stet).
 
-A task's `a.append(b)` goes through all of `b`'s hills, so build a long task by adding to its end. 300,000 pieces take about 20 ms (bench/tasks.stet). `a = a.then(b)` may also copy all of `a`'s hills, as it does if you catch its refusal or `a` is in a list.
+A task's `a.append(b)` goes through all of `b`'s hills, so build a long task by adding to its end. 300,000 pieces take about 20 ms (bench/checks/tasks.stet). `a = a.then(b)` may also copy all of `a`'s hills, as it does if you catch its refusal or `a` is in a list.
 
-`best_peak` is usually a binary search. But once a part has more than about 1,300 ways to trade a higher peak for a lower net, it may walk the description instead. A repeated batch of 30,000 choices then takes under a second, however it was grouped (bench/batches.stet), or up to a few seconds if it's inside a second repetition. But nothing limits how long that takes, so don't call it on work from an untrusted source. The benchmark ends with three slow cases:
+`best_peak` is usually a binary search. But once a part has more than about 1,300 ways to trade a higher peak for a lower net, it may walk the description instead. A repeated batch of 30,000 choices then takes under a second, however it was grouped (bench/checks/batches.stet), or up to a few seconds if it's inside a second repetition. But nothing limits how long that takes, so don't call it on work from an untrusted source. The benchmark ends with three slow cases:
 - It visits a part once for each place that it's used. Its time doubles with each `a.then(b).or(a.then(c))` or `a.then(a)`, so write `a.then(b.or(c))` or `a.repeated(2)`.
 - Its time multiplies, typically by two or three, with each repetition that's nested in another with other work between them. `a.repeated(m).repeated(n)` is walked as one repetition.
 - It only skips rounds that each add the same amount to the capacity that's needed. If a round has millions of tradeoffs of its own, it may go through millions of rounds.

@@ -1,12 +1,14 @@
-// Times each kind of call on large inputs, including those that reduce badly.
+// Times each kind of call on large inputs, including those that reduce badly. It only measures, and
+// the programs in checks/ are the ones that can fail.
 
 import random
 import usage { Profile, SideBySide, Task, TooLarge }
+import ./samples { tradeoff }
+import ./timing { timed }
 
-fn time(title: Str, work: fn() -> Int fails TooLarge) {
-  start = Clock.monotonic()
-  peak = work()
-  Console.print("{title}: peak {peak}, in {(Clock.monotonic() - start).ms()} ms")
+fn measure(title: Str, work: fn() -> Int fails TooLarge) {
+  peak = timed(title, limit: none, work)
+  Console.print("  peak {peak}")
 }
 
 fn random_steps(edit rng: random.Rng, count: Size) -> List<Int> {
@@ -21,36 +23,36 @@ fn swings(count: Size) -> List<Int> {
 fn main() {
   var rng = random.new(1)
   steps = random_steps(edit rng, 10_000_000)
-  time("a task of 10,000,000 steps", () => Task.of(steps).peak())
-  time("1,000,000 tasks side by side", () => {
+  measure("a task of 10,000,000 steps", () => Task.of(steps).peak())
+  measure("1,000,000 tasks side by side", () => {
     SideBySide.of(steps.chunks(10).map(chunk => Task.of(chunk))).profile.best_peak()
   })
 
   // This task only releases, so it can always go first.
-  time("the same, and an urgent one", () => {
+  measure("the same, and an urgent one", () => {
     var tasks = steps.chunks(10).map(chunk => Task.of(chunk))
     tasks.push(Task.of([-1]))
     SideBySide.with_urgent(tasks, urgent: tasks.size - 1).profile.best_peak()
   })
 
-  time("10 tasks of 500,000 hills", () => {
+  measure("10 tasks of 500,000 hills", () => {
     SideBySide.of(List.filled(10, Task.of(swings(1_000_000)))).profile.best_peak()
   })
 
-  time("the same, with one that's urgent and can't go first", () => {
+  measure("the same, with one that's urgent and can't go first", () => {
     var tasks = List.filled(10, Task.of(swings(1_000_000)))
     tasks.push(Task.of([250_000]))
     tasks.push(Task.of([6_000_000, -6_000_000]))
     SideBySide.with_urgent(tasks, urgent: 10).profile.best_peak()
   })
 
-  time("a task that's joined 1,000,000 times", () => {
+  measure("a task that's joined 1,000,000 times", () => {
     var task = Task.of([])
     for change in swings(1_000_000) { task = task.then(Task.of([change])) }
     task.peak()
   })
 
-  time("1,000,000 choices in sequence", () => {
+  measure("1,000,000 choices in sequence", () => {
     var work = Profile.of([])
     for chunk in steps.chunks(10) {
       work = work.then(Profile.of(chunk[..5]).or(Profile.of(chunk[5..])))
@@ -59,23 +61,23 @@ fn main() {
     work.best_peak()
   })
 
-  tradeoff = Profile.of([2]).or(Profile.of([1_000_000_000, -999_999_999]))
-  time("1,000,000 tradeoffs in sequence", () => {
+  part = tradeoff(1_000_000_000)
+  measure("1,000,000 tradeoffs in sequence", () => {
     var work = Profile.of([])
-    for _ in 0..1_000_000 { work = work.then(tradeoff) }
+    for _ in 0..1_000_000 { work = work.then(part) }
     work.best_peak()
   })
 
-  time("a tradeoff inside 9 loops of 100 rounds", () => {
-    var work = tradeoff
+  measure("a tradeoff inside 9 loops of 100 rounds", () => {
+    var work = part
     for _ in 0..9 { work = work.repeated(100).then(Profile.of([7, -8])) }
     work.best_peak()
   })
 
   // The rest are best_peak's slow cases. Here each branch has its own copy of all that came before
   // it.
-  time("a tradeoff before 24 branches that each repeat it", () => {
-    var work = tradeoff.repeated(1_000_000)
+  measure("a tradeoff before 24 branches that each repeat it", () => {
+    var work = part.repeated(1_000_000)
     for _ in 0..24 {
       work = work.then(Profile.of([5, -4])).or(work.then(Profile.of([2])))
     }
@@ -83,14 +85,14 @@ fn main() {
     work.best_peak()
   })
 
-  time("a tradeoff inside 34 loops of 2 rounds, with steps between", () => {
-    var work = Profile.of([2]).or(Profile.of([1 << 40, 1 - (1 << 40)]))
+  measure("a tradeoff inside 34 loops of 2 rounds, with steps between", () => {
+    var work = tradeoff(1 << 40)
     for _ in 0..34 { work = work.repeated(2).then(Profile.of([-1, 1])) }
     work.best_peak()
   })
 
   // Most outer rounds have a best mix of inner rounds that's all their own, so few can be skipped.
-  time("a loop of 1,000,000 rounds, each with 1,000,000 tradeoffs", () => {
+  measure("a loop of 1,000,000 rounds, each with 1,000,000 tradeoffs", () => {
     rounds = 1_000_000
     scratch = 2 * rounds * rounds
     inner = Profile.of([rounds + 1]).or(Profile.of([scratch, rounds - scratch])).repeated(rounds)

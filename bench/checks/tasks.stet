@@ -1,17 +1,10 @@
 // Times adding 300,000 pieces to the ends of tasks, and fails if that's slow or wrong.
 
 import usage { Task, TooLarge }
+import ../timing { timed }
 
 const size = 300_000
 const time_limit = 1s
-
-fn time(title: Str, work: fn() fails TooLarge) {
-  start = Clock.monotonic()
-  work()
-  taken = Clock.monotonic() - start
-  Console.print("{title}: {taken.ms()} ms")
-  if taken > time_limit { panic("{title} took {taken}") }
-}
 
 fn check(task: Task, step_count: Int, hills: Int, peak: Int, net: Int) {
   if (task.step_count, Int(task.hills.size), task.peak(), task.net())
@@ -22,7 +15,7 @@ fn check(task: Task, step_count: Int, hills: Int, peak: Int, net: Int) {
 
 fn main() {
   var task = Task.of([])
-  time("catching each refusal", () => {
+  timed("catching each refusal", time_limit, () => {
     for k in reverse 1..=size {
       task.append(Task.of([k, -k])) catch _ { break }
     }
@@ -39,7 +32,7 @@ fn main() {
   check(task, step_count: 600_001, hills: 300_001, peak: 300_000, net: 5)
 
   var tasks = List.filled(2, Task.of([]))
-  time("two tasks in a list", () => {
+  timed("two tasks in a list", time_limit, () => {
     for k in reverse 1..=size { tasks[k % 2].append(Task.of([k, -k])) }
   })
 

@@ -2,30 +2,23 @@
 // disagree.
 
 import random
-import usage { Entry, Profile, Queue, TooLarge }
+import usage { Entry, Profile, Queue }
+import ../samples { tradeoff }
+import ../timing { timed }
 
 const size = 100_000
 const time_limit = 5s
 
-fn time<T>(title: Str, question: fn() -> T fails TooLarge) -> T {
-  start = Clock.monotonic()
-  answer = question()
-  taken = Clock.monotonic() - start
-  Console.print("  {title}: {taken.ms()} ms")
-  if taken > time_limit { panic("{title} took {taken}") }
-  answer
-}
-
 fn ask(title: Str, entries: [Entry]) {
   Console.print(title)
-  queue = time("making it", () => Queue.of(entries))
+  queue = timed("  making it", time_limit, () => Queue.of(entries))
 
   // With workers for half of the jobs, the heap is large and keeps changing.
   workers = entries.sum(entry => entry.count) / 2 + 1
-  peak = time("worst_peak", () => queue.worst_peak(workers))
-  is_safe = time("is_safe", () => queue.is_safe(workers, peak))
-  moment = time("worst_moment", () => queue.worst_moment(workers))
-  most = time("most_workers", () => queue.most_workers(peak - 1))
+  peak = timed("  worst_peak", time_limit, () => queue.worst_peak(workers))
+  is_safe = timed("  is_safe", time_limit, () => queue.is_safe(workers, peak))
+  moment = timed("  worst_moment", time_limit, () => queue.worst_moment(workers))
+  most = timed("  most_workers", time_limit, () => queue.most_workers(peak - 1))
 
   var amount: i128 = 0, left = moment.handed_out
   for entry in entries {
@@ -63,7 +56,7 @@ fn main() {
   }))
 
   // This job's best peak would take years to find.
-  var job = Profile.of([2]).or(Profile.of([1 << 20, 1 - (1 << 20)])).repeated(10_000)
+  var job = tradeoff(1 << 20).repeated(10_000)
   for _ in 0..60 {
     job = job.then(Profile.of([5, -4])).or(job.then(Profile.of([2])))
   }
