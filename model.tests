@@ -1,11 +1,9 @@
 // Compares profiles with a model that follows every way of running the work, a step at a time.
 
 import random
-import ./choices { Choices }
-import ./frontier { Outcome }
 import ./usage { Profile, SideBySide, Task }
 
-type Work =
+pub type Work =
   | steps(List<Int>)
   | task(List<Int>)
   | side_by_side(List<List<Int>>)
@@ -13,7 +11,12 @@ type Work =
   | choice(Work, Work)
   | repetition(Work, Size)
 
-data State { level: Int, peak: Int }
+pub data State { level: Int, peak: Int }
+
+// The level and the peak at the end of each way of running the work.
+pub fn ends_of(work: Work) -> Set<State> {
+  states_after(work, Set.of([State { level: 0, peak: 0 }]))
+}
 
 fn states_after(work: Work, starts: Set<State>) -> Set<State> {
   match work {
@@ -57,7 +60,7 @@ fn states_after_interleaving(scripts: List<List<Int>>, starts: Set<State>) -> Se
   reached[List.filled(scripts.size, List<Int>())]
 }
 
-fn profile_of(work: Work) -> Profile {
+pub fn profile_of(work: Work) -> Profile {
   match work {
     :steps(changes) => Profile.of(changes)
     :task(changes) => Task.of(changes).profile()
@@ -72,7 +75,7 @@ fn random_steps(edit rng: random.Rng) -> List<Int> {
   List.filled_by(rng.below(4), _ => rng.below(19) - 9)
 }
 
-fn random_work(edit rng: random.Rng, depth: Int) -> Work {
+pub fn random_work(edit rng: random.Rng, depth: Int) -> Work {
   if depth == 0 {
     return match rng.below(3) {
       0 => :steps(random_steps(edit rng))
@@ -92,7 +95,7 @@ fn random_work(edit rng: random.Rng, depth: Int) -> Work {
 test "a profile reports the extremes over every way of running the work" (seed: u64) {
   var rng = random.new(seed)
   work = random_work(edit rng, 4)
-  ends = states_after(work, Set.of([State { level: 0, peak: 0 }]))
+  ends = ends_of(work)
   peaks = ends.map(end => end.peak)
   levels = ends.map(end => end.level)
 
@@ -104,124 +107,7 @@ test "a profile reports the extremes over every way of running the work" (seed: 
   }
 }
 
-fn choices_of(work: Work, limit: Size) -> Choices {
-  match work {
-    :steps(_) | :task(_) | :side_by_side(_) => {
-      profile = profile_of(work)
-      Choices.of(Outcome { peak: profile.best_peak(), net: profile.min_net() })
-    }
-    :sequence(first, second) => choices_of(first, limit).then(choices_of(second, limit), limit)
-    :choice(one, other) => choices_of(one, limit).or(choices_of(other, limit), limit)
-    :repetition(_, 0) => choices_of(:steps([]), limit)
-    :repetition(body, count) => choices_of(body, limit).repeated(count, limit)
-  }
-}
-
-test "the best peak is the same when the outcomes are too many to list" (seed: u64) {
-  var rng = random.new(seed)
-  work = random_work(edit rng, 4)
-  ends = states_after(work, Set.of([State { level: 0, peak: 0 }]))
-  for limit in [0, 3, 6] {
-    choices = choices_of(work, limit)
-    for spare in 0..30 {
-      expect choices.capacity_for(spare) == ends.map(end => max(end.peak, end.level + spare)).min()
-    }
-  }
-}
-
-test "regrouping changes no need" (seed: u64) {
-  var rng = random.new(seed)
-  work = random_work(edit rng, 4)
-  ends = states_after(work, Set.of([State { level: 0, peak: 0 }]))
-  var choices = choices_of(work, 0)
-  for limit in [2, 3, 6, 1000] {
-    choices = choices.regrouped(limit)
-    for spare in 0..30 {
-      expect choices.capacity_for(spare) == ends.map(end => max(end.peak, end.level + spare)).min()
-    }
-  }
-}
-
-test "a body that's regrouped partway gives what going through each round would" (seed: u64) {
-  var rng = random.new(seed)
-
-  // Nothing is listed, and the long loop can't be, so the other parts have to merge around it.
-  var body = tradeoff(3000).repeated(50, limit: 0)
-  for _ in 0..60 {
-    part = tradeoff(1 + rng.below(30_000))
-    body = match rng.below(5) {
-      0 | 1 => body.then(part, limit: 0)
-      2 | 3 => part.then(body, limit: 0)
-      else => body.or(Choices.of(Outcome { peak: 30_000, net: 100 + rng.below(50) }), limit: 0)
-    }
-  }
-
-  var capacity = 0
-  for _ in 0..300 { capacity = body.capacity_for(capacity) }
-  expect body.repeated(300, limit: 0).capacity_for(0) == capacity
-  expect body.regrouped(limit: 8).repeated(300, limit: 0).capacity_for(0) == capacity
-}
-
-// A loop of a few random alternatives, both as it's usually kept and with nothing listed.
-fn random_loop(edit rng: random.Rng) -> (Choices, Choices) {
-  var round = Choices.of(Outcome { peak: 6, net: rng.below(9) - 2 })
-  for _ in 0..rng.below(3) {
-    peak = 3 + rng.below(1 << rng.below(16))
-    round = round.or(Choices.of(Outcome { peak, net: rng.below(7) - 3 }))
-  }
-
-  (inner, outer) = (1 + rng.below(200), 1 + rng.below(3))
-  (round.repeated(inner).repeated(outer), round.repeated(inner * outer, limit: 0))
-}
-
-test "loops that are listed when they're joined have the needs that walking finds" (seed: u64) {
-  var rng = random.new(seed), (work, walked) = random_loop(edit rng)
-  for _ in 0..8 {
-    (part, walked_part) = random_loop(edit rng)
-    (work, walked) = match rng.below(3) {
-      0 => (work.then(part), walked.then(walked_part, limit: 0))
-      1 => (part.then(work), walked_part.then(walked, limit: 0))
-      else => (work.or(part), walked.or(walked_part, limit: 0))
-    }
-
-    for power in 0..12 {
-      spare = rng.below(3.pow(power))
-      expect work.capacity_for(spare) == walked.capacity_for(spare)
-    }
-  }
-
-  // Regrouping lists them too.
-  (last, walked_last) = random_loop(edit rng)
-  expect work.then(last, limit: 0).regrouped(limit: 10_000).capacity_for(0)
-    == walked.then(walked_last, limit: 0).capacity_for(0)
-}
-
-test "work that would be too large without its sharing isn't regrouped" {
-  var work = tradeoff(1_000_000).repeated(1000).then(tradeoff(7))
-  for _ in 0..40 { work = work.then(work, limit: 0) }
-  expect work.regrouped(limit: 256) is :sequence(_, _)
-}
-
-fn tradeoff(scratch: Int) -> Choices {
-  Choices.of(Outcome { peak: 2, net: 2 }).or(Choices.of(Outcome { peak: scratch, net: 1 }))
-}
-
-test "skipping rounds gives what going through each would" (seed: u64) {
-  var rng = random.new(seed)
-  outcomes = List.filled_by(4, _ => Outcome { peak: 5 + rng.below(500), net: rng.below(11) - 5 })
-  var body = Choices.of(outcomes[0])
-  for outcome in outcomes[1..] { body = body.or(Choices.of(outcome)) }
-
-  spare = rng.below(600)
-  var capacity = spare
-  for count in 1..300 {
-    capacity =
-      outcomes.map(way => max(way.peak, way.net + capacity)).min() else panic("there are four")
-    expect body.repeated(count, limit: 0).capacity_for(spare) == capacity
-  }
-}
-
-fn scaled(work: Work, factor: Int) -> Work {
+pub fn scaled(work: Work, factor: Int) -> Work {
   match work {
     :steps(changes) => :steps(changes.map(change => change * factor))
     :task(changes) => :task(changes.map(change => change * factor))
@@ -235,24 +121,27 @@ fn scaled(work: Work, factor: Int) -> Work {
   }
 }
 
-fn peaks_of(work: Work) -> List<Int> {
-  states_after(work, Set.of([State { level: 0, peak: 0 }])).map(end => end.peak)
+// The best and worst peaks.
+pub fn peaks_of(work: Work) -> (Int, Int) {
+  peaks = ends_of(work).map(end => end.peak).sorted()
+  (peaks[0], peaks[peaks.size - 1])
 }
 
-test "work is exact at the largest scale that fits, and is refused at the next" (seed: u64) {
+// Some random work, and the largest factor that it can be scaled by and still fit.
+pub fn work_and_largest_factor(seed: u64) -> (Work, Int) {
   var rng = random.new(seed)
 
   // The first part keeps the span above any one step, so that a scaled step is still an Int.
   work = Work.sequence(:steps([5, 5, -5, -5]), random_work(edit rng, 4))
-  peaks = peaks_of(work)
-  best = peaks.min() else panic("all work has a run")
-  worst = peaks.max() else panic("all work has a run")
-  depth = peaks_of(scaled(work, -1)).max() else panic("all work has a run")
-  factor = Int.max_value() / (worst + depth)
+  (_, worst) = peaks_of(work)
+  (_, depth) = peaks_of(scaled(work, -1))
+  (work, Int.max_value() / (worst + depth))
+}
 
-  largest = scaled(work, factor)
-  expect profile_of(largest).worst_peak() == worst * factor
-  expect profile_of(largest).best_peak() == best * factor
-  expect choices_of(largest, 0).capacity_for(0) == best * factor
+test "work is exact at the largest scale that fits, and is refused at the next" (seed: u64) {
+  (work, factor) = work_and_largest_factor(seed)
+  (best, worst) = peaks_of(work)
+  largest = profile_of(scaled(work, factor))
+  expect largest.worst_peak() == worst * factor and largest.best_peak() == best * factor
   expect profile_of(scaled(work, factor + 1)) fails :amount
 }

@@ -18,7 +18,7 @@ part proofs/profile
 // A summary of all the ways that some work can run. Amounts are relative to its start.
 pub type Profile {
   internal readonly bounds: Bounds,
-  choices: Choices,
+  internal readonly choices: Choices,
   // The work that was summarized. It's only for claims, and is never built.
   pub readonly work: ProofOnly<Work>,
 }

@@ -1,4 +1,5 @@
 import random
+import ./bench/samples { tradeoff }
 
 const most = Int.max_value()
 
@@ -59,9 +60,8 @@ test "which alternative is best depends on what comes next" {
 }
 
 test "the best run of a repetition may change alternatives partway" {
-  // All but the last four rounds take the one that leaks less.
-  round = Profile.of([2]).or(Profile.of([10, -9]))
-  expect round.repeated(1_000_000_000_000).best_peak() == 1_000_000_000_005
+  // All but the last four rounds take the alternative that leaks less.
+  expect tradeoff(10).repeated(1_000_000_000_000).best_peak() == 1_000_000_000_005
 }
 
 // The best and worst peaks, and then the least and most net.
@@ -70,18 +70,16 @@ fn totals(work: Profile) -> (Int, Int, Int, Int) {
 }
 
 test "choosing in each round has other peaks than choosing once, and the same nets" {
-  (keep, compress) = (Profile.of([2]), Profile.of([10, -9]))
-  expect totals(keep.or(compress).repeated(10)) == (15, 28, 10, 20)
-  expect totals(keep.repeated(10).or(compress.repeated(10))) == (19, 20, 10, 20)
+  expect totals(tradeoff(10).repeated(10)) == (15, 28, 10, 20)
+
+  chosen_once = Profile.of([2]).repeated(10).or(Profile.of([10, -9]).repeated(10))
+  expect totals(chosen_once) == (19, 20, 10, 20)
 }
 
 test "a round that may do nothing gives at most that many rounds" {
   up_to_four = Profile.of([5, -7]).or(Profile.of([])).repeated(4)
   expect totals(up_to_four.then(Profile.of([10]))) == (5, 10, 2, 10)
 }
-
-// Each round leaks 2, or needs a large scratch area and leaks 1.
-fn tradeoff(scratch: Int) -> Profile { Profile.of([2]).or(Profile.of([scratch, 1 - scratch])) }
 
 test "a repetition with billions of tradeoffs has an exact best peak" {
   rounds = 1_000_000_000_000
@@ -158,55 +156,9 @@ test "work with a thousand tradeoffs can be reused in every branch without slowi
   expect work.best_peak() == 2102
 }
 
-test "a loop that isn't stored as a list can be reused in every branch too" {
-  var work = tradeoff(1_000_000).repeated(each(64, 2000))
-  best_peak = work.best_peak()
-  for _ in 0..100 { work = work.or(work.then(Profile.of([5, -4]))) }
-  expect work.best_peak() == best_peak
-}
-
 test "a long chain of parts doesn't overflow the stack" {
   var work = tradeoff(1_000_000).repeated(1_000_000)
   step = Profile.of([1])
   for _ in 0..300_000 { work = step.then(work).then(step) }
   expect work.best_peak() == 300_000 + 1_000_000 + 650_000
-}
-
-// How many outcomes are in memory for this work, if none of its parts are shared.
-fn stored_outcomes(work: Profile) -> Int {
-  var pending: List<Choices> = [work.choices], total = 0
-  while pending.pop() is some(part) {
-    match part {
-      :listed(frontier) => total += frontier.size()
-      :sequence(a, b) | :either(a, b) => pending.extend([a.value, b.value])
-      :short_loop(short) => total += short.round.size()
-      :long_loop(body, _) => pending.push(body.value)
-    }
-  }
-
-  total
-}
-
-test "a sequence of small loops doesn't store an outcome for each round" {
-  var work = Profile.of([])
-  for _ in 0..1000 { work = work.then(tradeoff(1_000_000).repeated(2000)) }
-  expect work.worst_peak() == 4_999_998 and work.best_peak() == 2_500_000
-  expect stored_outcomes(work) < 10_000
-}
-
-test "a loop stores little, whatever its rounds, alone or at either end of a sequence" (seed: u64) {
-  var rng = random.new(seed), round = Profile.of([9]), work = Profile.of([])
-  for net in 0..1 + rng.below(4) {
-    scratch = (9 - net) * 1_000_000 + rng.below(1_000_000)
-    round = round.or(Profile.of([scratch, net + 1 - scratch]))
-  }
-
-  for _ in 0..20 {
-    part = round.repeated(rng.below(1 << rng.below(14))).repeated(1 + rng.below(1 << rng.below(8)))
-    expect stored_outcomes(part) <= 64
-    work = if rng.below(2) == 0 { work.then(part) } else { part.then(work) }
-  }
-
-  // The first few may have been joined into one list.
-  expect stored_outcomes(work) <= 4096 + 20 * 64
 }
