@@ -1,12 +1,14 @@
 // What a profile remembers in order to find its best peak. How it's stored changes the time and
 // memory that it takes, and never the answer.
 //
-// Work is stored as a list of its outcomes if that's sure to have no more than `limit` of them.
-// Otherwise its parts are kept, and are walked when the best peak is asked for.
+// A sequence or a choice is stored as a list of its outcomes if both its parts are lists or short
+// loops, with no more than `limit` outcomes between them. Otherwise its parts are kept, and are
+// walked when the best peak is asked for.
 //
 // A loop can have an outcome for each round, so a line of work could take tens of kilobytes as a
-// list. It's stored in the first of these forms that applies:
-// - `:long_loop`, if its round isn't a list, or its outcomes might pass the limit.
+// list. It's stored in the first of these forms that applies, once a loop of a loop has been made
+// into one:
+// - `:long_loop`, if its round isn't a list, or listing it might pass the limit.
 // - `:listed`, if it has no more than `few_outcomes`.
 // - `:listed`, if it has more rounds than the limit, since listing those again would be slow.
 // - `:short_loop`, which keeps only its round. It's listed again whenever it's joined to something
