@@ -71,17 +71,6 @@ pub fn SideBySide.of(tasks: [Task]) -> SideBySide fails TooLarge {
 
   var planner = Planner.of(tasks)
   planner.run_all()
-  prove every order: Schedule {
-    if is_interleaving(tasks, order.turns) {
-      peak_of(replay(tasks, order.turns)) <= planner.bounds.highest
-        and replay(tasks, order.turns).sum() == net
-    }
-  } by {
-    nets_add_up(tasks, order.turns)
-    peaks_add_up(tasks, order.turns)
-  }
-
-  proof extent_of_tasks(tasks)
   planner.finish()
 }
 

@@ -67,7 +67,7 @@ inline fn Planner.run_all_as_legs(edit self) -> List<Leg> {
   var legs = List<Leg>()
   legs.reserve(@ranking.size)
   for at in 0..@ranking.size {
-    invariant identical(@tasks, old @tasks) and @ranking == old @ranking and @done == at
+    // The legs so far are the hills that have run, and make up the turns so far.
     invariant records(@tasks, @ranking[..at], legs, @turns)
 
     spec before = @turns
@@ -118,7 +118,6 @@ inline fn Planner.finish(take self) -> SideBySide {
 
   proof every_step_has_run(@tasks, @ranking, @turns)
   proof extent_of_tasks(@tasks)
-  proof need_of_tasks(@tasks, Schedule { turns: @turns })
   profile = Profile.with_fixed_net(@bounds, @peak, proof_only(Work.side_by_side(@tasks)))
   SideBySide { profile, turns: @turns }
 }

@@ -116,9 +116,6 @@ proof fn removing_keeps_the_others_steps(tasks: [Task], turns: [Turn], urgent: I
     earlier = turns[..turns.size - 1]
     removing_keeps_the_others_steps(tasks, earlier, urgent)
     removing_keeps_order(tasks, earlier, urgent)
-    if last.task != urgent {
-      turn_adds_its_steps(tasks, without_task(earlier, urgent), last, urgent)
-    }
   }
 }
 

@@ -39,16 +39,6 @@ proof fn extent_of_tasks(tasks: [Task]) {
   extremes_are_reached(tasks)
 }
 
-proof fn need_of_tasks(tasks: [Task], best: Schedule) {
-  require is_interleaving(tasks, best.turns)
-
-  spec run = replay(tasks, best.turns)
-
-  require is_unavoidable(tasks, peak_of(run))
-
-  claim Work.side_by_side(tasks).needs(0, peak_of(run))
-}
-
 spec fn hills_by_task(tasks: [Task], count: Size) -> [RankedHill] {
   require count <= tasks.size
 

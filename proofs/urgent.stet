@@ -172,7 +172,6 @@ proof fn joining_leaves_the_others(turns: [Turn], urgent: Int) {
   if turns.last() is some(last) {
     earlier = turns[..turns.size - 1]
     joining_leaves_the_others(earlier, urgent)
-    removing_skips_a_turn(joined(earlier), last, urgent)
   }
 }
 
